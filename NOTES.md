@@ -1,0 +1,26 @@
+# Notes
+
+## Open questions about the spec
+- **Does a zero in the survey forbid a trip?** The survey is "rough", and the spec refuses only
+  counts, so we take a zero to mean "never seen". The counts win: such a trip gets riders if they
+  can't be matched otherwise.
+- **Are the counts for one run, or for many?** We take them as one run of one bus, from empty to
+  empty. For the totals of several runs, pass the seats of all of them together. An overfull run
+  can then hide among emptier ones.
+- **What if riders are still aboard after the last stop?** No table could match both counts, so
+  they're refused, and the last stop is named. Neither count is adjusted to agree with the other.
+
+## Rules that must always hold
+1. The trips from each stop add up to exactly its boardings, and those to it to its alightings.
+2. Every trip has a whole number of riders, and never a negative one.
+3. Nobody travels backward, or gets off where they boarded.
+4. The table never has more riders on the bus than it has seats.
+5. Impossible counts are refused, with the first bad stop named. Possible counts never are.
+6. A refusal leaves my survey as it was.
+7. The table follows my survey: each trip is its fitted value, rounded up or down.
+
+## Other rules
+- At each stop, riders get off before others get on, so a full bus can swap all of its riders.
+- If one stop has several faults, the first of these is reported: a negative count, a negative
+  load, an overfull bus, riders left aboard.
+- A route with no stops, or with no riders, is possible.
