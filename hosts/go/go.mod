@@ -1,0 +1,3 @@
+module headcounts
+
+go 1.21

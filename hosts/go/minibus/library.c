@@ -1,0 +1,2 @@
+#include "lib/minibus_rt.c"
+#include "lib/minibus_try.c"
