@@ -1,0 +1,151 @@
+// Fits a survey to the counts by iterative proportional fitting.
+//
+// A table has a row for each boarding stop and a column for each alighting stop, so the trip from
+// one stop to another is at `from * stops + to`.
+
+// The fit ends once its rows miss their counts by this many riders, all together. Any gap below
+// one rider is enough for some rounding of the table to match the counts.
+const tolerance = 0.01
+
+// The least that a trip weighs, as a share of the heaviest trip from the same stop. Scaling can't
+// lift a true zero, so a rough survey could otherwise make possible counts unreachable.
+const least_weight = 1e-12
+
+pub type PassLimit = u32 where it >= 1
+
+// How near the scaling came to the counts, before any rounding.
+pub data Fit {
+  passes: u32,
+  gap: F64,            // The riders by which the rows missed their counts, all together.
+  is_converged: Bool,  // False if the passes ran out first.
+}
+
+// Replaces the survey with a table of fractional riders. The counts have to be possible, and the
+// weights of forward trips finite and not negative.
+pub fn fit(edit table: [F64], boardings: [Int], alightings: [Int], max_passes: PassLimit) -> Fit {
+  require boardings.size == alightings.size, table.size == boardings.size * boardings.size
+
+  seed(edit table, boardings, alightings)
+
+  var totals = row_totals(table, boardings.size), passes: u32 = 0
+  loop {
+    invariant passes < max_passes and totals.size == boardings.size
+
+    scale_rows(edit table, factors_for(boardings, totals))
+    scale_columns(edit table, factors_for(alightings, column_totals(table, boardings.size)))
+    passes += 1
+
+    // The columns were scaled last, so only the rows can be off.
+    totals = row_totals(table, boardings.size)
+    var gap = 0.0
+    for stop, total in totals { gap += (total - F64(boardings[stop])).abs() }
+
+    is_converged = gap <= tolerance
+    if is_converged or passes == max_passes { return Fit { passes, gap, is_converged } }
+  }
+}
+
+// Zeroes each trip that the counts rule out, and gives the others a weight above 0 and up to 1.
+// Scaling alone would only creep toward the zeros, and huge weights would overflow its totals.
+fn seed(edit table: [F64], boardings: [Int], alightings: [Int]) {
+  require boardings.size == alightings.size, table.size == boardings.size * boardings.size
+
+  stops = boardings.size
+  empties = empties_at(boardings, alightings)
+  for from in 0..stops {
+    // Nobody rides past a stop where the bus empties.
+    var last = from + 1
+    while last < stops and not empties[last] { last += 1 }
+
+    is_open =
+      List.filled_by(stops, to => boardings[from] > 0 and from < to <= last and alightings[to] > 0)
+    edit row = table[from * stops..from * stops + stops]
+
+    var heaviest = 0.0
+    for to, weight in row {
+      if is_open[to] { heaviest = max(heaviest, weight) }
+    }
+
+    for to in 0..stops {
+      share = if heaviest > 0.0 { row[to] / heaviest } else { 1.0 }
+      row[to] = if is_open[to] { max(share, least_weight) } else { 0.0 }
+    }
+  }
+}
+
+// For each stop, whether the bus is empty once its riders have got off.
+fn empties_at(boardings: [Int], alightings: [Int]) -> List<Bool> {
+  require boardings.size == alightings.size
+
+  claim result.size == boardings.size
+
+  var empties = List<Bool>(), load: i128 = 0
+  for stop, on in boardings {
+    load -= alightings[stop]
+    empties.push(load == 0)
+    load += on
+  }
+
+  empties
+}
+
+// What to multiply each row or column by, to take it from its total to its count.
+fn factors_for(counts: [Int], totals: [F64]) -> List<F64> {
+  require counts.size == totals.size
+
+  claim result.size == counts.size
+
+  List.filled_by(counts.size, stop => if counts[stop] == 0 {
+    0.0
+  } else {
+    F64(counts[stop]) / totals[stop]
+  })
+}
+
+// Once the table is seeded, only forward trips have riders, so these four skip the rest.
+
+fn row_totals(table: [F64], stops: Size) -> List<F64> {
+  require table.size == stops * stops
+
+  claim result.size == stops
+
+  List.filled_by(stops, from => {
+    var total = 0.0
+    for riders in table[from * stops + from + 1..from * stops + stops] { total += riders }
+    total
+  })
+}
+
+fn column_totals(table: [F64], stops: Size) -> List<F64> {
+  require table.size == stops * stops
+
+  claim result.size == stops
+
+  var totals = List.filled(stops, 0.0)
+  for from in 0..stops {
+    row = table[from * stops..from * stops + stops]
+    for to in from + 1..stops { totals[to] += row[to] }
+  }
+
+  totals
+}
+
+fn scale_rows(edit table: [F64], factors: [F64]) {
+  require table.size == factors.size * factors.size
+
+  stops = factors.size
+  for from, factor in factors {
+    edit row = table[from * stops..from * stops + stops]
+    for to in from + 1..stops { row[to] *= factor }
+  }
+}
+
+fn scale_columns(edit table: [F64], factors: [F64]) {
+  require table.size == factors.size * factors.size
+
+  stops = factors.size
+  for from in 0..stops {
+    edit row = table[from * stops..from * stops + stops]
+    for to in from + 1..stops { row[to] *= factors[to] }
+  }
+}

@@ -1,0 +1,75 @@
+import ./runs { Party, Stops, rough_survey, run_of, table_of }
+
+fn fitted(survey: [F64], boardings: [Int], alightings: [Int]) -> List<F64> {
+  var table = copy survey
+  expect fit(edit table, boardings, alightings, 100_000).is_converged
+  table
+}
+
+fn is_near(table: [F64], expected: [F64]) -> Bool {
+  table.size == expected.size
+    and every at, riders in table { (riders - expected[at]).abs() <= 0.02 }
+}
+
+test "the fit keeps the survey's odds" {
+  // Stops 0 and 1 send 10 riders each to stops 2 and 3. The odds are 9, and 7.5² / 2.5² = 9.
+  survey = table_of(4, [(0, 1, 5.0), (0, 2, 9.0), (0, 3, 2.0), (1, 2, 1.0), (1, 3, 2.0)])
+  expected = table_of(4, [(0, 2, 7.5), (0, 3, 2.5), (1, 2, 2.5), (1, 3, 7.5)])
+  expect is_near(fitted(survey, [10, 10, 0, 0], [0, 0, 10, 10]), expected)
+}
+
+test "nobody rides past a stop where the bus empties" {
+  var table = List.filled(9, 1.0)
+  expect fit(edit table, [4, 3, 0], [0, 4, 3], 100).passes == 1
+  expect table == table_of(3, [(0, 1, 4.0), (1, 2, 3.0)])
+}
+
+test "the counts can force a trip that the survey never saw" {
+  survey = table_of(3, [(0, 1, 1.0), (1, 2, 1.0)])
+  expected = table_of(3, [(0, 1, 3.0), (0, 2, 2.0), (1, 2, 4.0)])
+  expect is_near(fitted(survey, [5, 4, 0], [0, 3, 6]), expected)
+}
+
+test "running out of passes is reported" {
+  var table = table_of(3, [(0, 1, 1.0), (1, 2, 1.0)])
+  result = fit(edit table, [5, 4, 0], [0, 3, 6], 2)
+  expect result.passes == 2 and not result.is_converged and (result.gap - 4.0).abs() < 1e-6
+}
+
+// This has a closed form, which needs no scaling: everyone aboard is equally likely to get off.
+test "a flat survey mixes the riders evenly" (stops: Stops, parties: List<Party>) {
+  run = run_of(stops, parties)
+  var expected = List.filled(stops * stops, 0.0), aboard = List.filled(stops, 0.0), load = 0
+  for to in 0..stops {
+    for from in 0..to {
+      if load > 0 {
+        expected[from * stops + to] = aboard[from] * F64(run.alightings[to]) / F64(load)
+      }
+
+      aboard[from] -= expected[from * stops + to]
+    }
+
+    aboard[to] = F64(run.boardings[to])
+    load += run.boardings[to] - run.alightings[to]
+  }
+
+  weight = each(0.0, 1.0, 5e-324, F64.max_value())
+  expect is_near(
+    fitted(List.filled(stops * stops, weight), run.boardings, run.alightings),
+    expected,
+  )
+}
+
+test "any survey is fitted to both counts" (stops: Stops, parties: List<Party>, seed: u8) {
+  run = run_of(stops, parties)
+  table = fitted(rough_survey(stops, seed), run.boardings, run.alightings)
+  var on = List.filled(stops, 0.0), off = List.filled(stops, 0.0)
+  for at, riders in table {
+    expect if at / stops < at % stops { riders >= 0.0 } else { riders == 0.0 }
+    on[at / stops] += riders
+    off[at % stops] += riders
+  }
+
+  expect is_near(on, run.boardings.map(count => F64(count)))
+  expect is_near(off, run.alightings.map(count => F64(count)))
+}
