@@ -1,0 +1,145 @@
+// Makes a proposed table of whole riders match the counts exactly, by driving the route once and
+// letting off only riders who are aboard. Nothing here depends on the floats that led to the
+// proposal, so the counts are met even if the fit ran out of passes.
+//
+// The tables here are lists of `exits`, where `exits[to][from]` riders go from one stop to another.
+// Each stop's list only has room for the stops before it.
+
+import ./counts { are_possible, load_before, reason_at }
+
+pub spec fn is_triangular(exits: [List<Int>]) -> Bool {
+  every to, column in exits { column.size == to }
+}
+
+pub spec fn riders_from(exits: [List<Int>], from: Int) -> Int {
+  exits.sum(column => column.get(from) else 0)
+}
+
+pub spec fn meets_counts(exits: [List<Int>], boardings: [Int], alightings: [Int]) -> Bool {
+  exits.size == boardings.size == alightings.size
+    and is_triangular(exits)
+    and every column in exits {
+      every riders in column { riders >= 0 }
+    }
+    and every to, column in exits { column.sum() == alightings[to] }
+    and every from, count in boardings { riders_from(exits, from) == count }
+}
+
+pub fn settle(
+  proposal: [List<Int>],
+  boardings: [Int],
+  alightings: [Int],
+  seats: u32,
+) -> List<List<Int>> {
+  proved require are_possible(boardings, alightings, seats)
+  proved require proposal.size == boardings.size and is_triangular(proposal)
+
+  claim meets_counts(result, boardings, alightings)
+  claim every column in result {
+    every riders in column { riders <= seats }
+  }
+
+  claim if meets_counts(proposal, boardings, alightings) { result == proposal }
+
+  var exits = List<List<Int>>(), aboard = List<Int>()  // The riders aboard, by where they got on.
+  for stop, wanted in proposal {
+    invariant exits.size == stop and aboard.size == stop and is_triangular(exits)
+    invariant aboard.sum() == load_before(boardings, alightings, stop) and aboard.sum() <= seats
+    invariant stop < proposal.size or aboard.sum() == 0
+    invariant every from, riders in aboard {
+      riders >= 0 and riders + riders_from(exits, from) == boardings[from]
+    }
+
+    invariant every from in stop..proposal.size { riders_from(exits, from) == 0 }
+    invariant every to, column in exits { column.sum() == alightings[to] }
+    invariant every column in exits {
+      every riders in column { 0 <= riders <= seats }
+    }
+
+    invariant if meets_counts(proposal, boardings, alightings) { exits == proposal[..stop] }
+
+    prove reason_at(boardings, alightings, seats, stop) is none
+    prove if meets_counts(proposal, boardings, alightings) {
+      every from, off in wanted { 0 <= off <= aboard[from] }
+    } by {
+      prove every from, off in wanted { 0 <= off <= aboard[from] } by {
+        leaves_enough(proposal, stop, from)
+      }
+    }
+
+    exits.push(let_off(edit aboard, wanted, alightings[stop]))
+    aboard.push(boardings[stop])
+  }
+
+  exits
+}
+
+// Takes `count` riders off the bus, as near as it can to those that are wanted.
+fn let_off(edit aboard: [Int], wanted: [Int], count: Int) -> List<Int> {
+  proved require wanted.size == aboard.size and every riders in aboard { riders >= 0 }
+  proved require 0 <= count <= aboard.sum() <= u32.max_value()
+
+  claim result.size == aboard.size and result.sum() == count
+  claim aboard.sum() == (old aboard).sum() - count
+  claim every from, off in result {
+    0 <= off <= count and aboard[from] == (old aboard)[from] - off >= 0
+  }
+
+  claim if wanted.sum() == count and every from, off in wanted { 0 <= off <= (old aboard)[from] } {
+    result == wanted
+  }
+
+  var leaving = List<Int>(), needed = count, later = aboard.sum()
+  for from in 0..aboard.size {
+    invariant leaving.size == from and leaving.sum() + needed == count and 0 <= needed <= count
+    invariant needed <= later == (old aboard)[from..].sum()
+    invariant aboard.sum() == (old aboard).sum() - leaving.sum()
+    invariant every at in from..aboard.size { aboard[at] == (old aboard)[at] }
+    invariant every at, off in leaving {
+      0 <= off <= count and aboard[at] == (old aboard)[at] - off >= 0
+    }
+
+    invariant if wanted.sum() == count
+        and every at, off in wanted { 0 <= off <= (old aboard)[at] } {
+      leaving == wanted[..from]
+    }
+
+    prove if wanted.sum() == count and every at, off in wanted { 0 <= off <= (old aboard)[at] } {
+      needed - (later - aboard[from]) <= wanted[from] <= needed
+    } by {
+      prove wanted.sum() == wanted[..from].sum() + wanted[from] + wanted[from + 1..].sum()
+      prove 0 <= wanted[from + 1..].sum() <= (old aboard)[from + 1..].sum() by {
+        sums_in_order(wanted[from + 1..], (old aboard)[from + 1..])
+      }
+    }
+
+    // Enough have to get off here that those who boarded later can make up the rest.
+    later -= aboard[from]
+    off = wanted[from].clamp(max(needed - later, 0), min(aboard[from], needed))
+    leaving.push(off)
+    aboard[from] -= off
+    needed -= off
+  }
+
+  leaving
+}
+
+// The riders who get off up to and including one stop are no more than get off on the whole route.
+proof fn leaves_enough(exits: [List<Int>], stop: Int, from: Int) {
+  require 0 <= from < stop < exits.size, is_triangular(exits)
+  require every column in exits {
+    every riders in column { riders >= 0 }
+  }
+
+  claim riders_from(exits[..stop], from) + exits[stop][from] <= riders_from(exits, from)
+
+  prove riders_from(exits, from)
+    == riders_from(exits[..stop + 1], from) + riders_from(exits[stop + 1..], from)
+  prove riders_from(exits[stop + 1..], from) >= 0
+}
+
+proof fn sums_in_order(smaller: [Int], larger: [Int]) {
+  require smaller.size == larger.size, every at, number in smaller { 0 <= number <= larger[at] }
+
+  claim 0 <= smaller.sum() <= larger.sum()
+}
