@@ -1,0 +1,99 @@
+// Rounds a fitted table to whole riders. Rounding each trip by itself would miss the counts, so
+// every trip is rounded down, and a minimum-cost flow chooses which ones to round up instead.
+
+import graph
+import ./settling { is_triangular }
+
+// The flow takes whole costs, so a rider is divided into this many parts.
+const parts_per_rider = 1 << 16
+
+// This outweighs the fractions, so a trip that the survey never saw is rounded up only as a last
+// resort.
+const unseen_cost: u32 = 1 << 31
+
+// A trip that could be rounded up, and what that would cost.
+type Candidate { from: Size, to: Size, cost: u32 }
+
+// Returns the rounding that's nearest to the table among those that meet the counts, in the form
+// that `settle` takes. There's always one if the fit's gap is below one rider. Otherwise the result
+// may miss the counts.
+pub fn round(
+  table: [F64],
+  is_unseen: [Bool],
+  boardings: [Int],
+  alightings: [Int],
+) -> List<List<Int>> {
+  require boardings.size == alightings.size
+  require table.size == boardings.size * boardings.size, is_unseen.size == table.size
+
+  claim result.size == boardings.size and is_triangular(result)
+
+  stops = boardings.size
+  var rounded = List.filled(table.size, 0), candidates = List<Candidate>()
+  var spare_on = boardings.map(count => count_of(count))
+  var spare_off = alightings.map(count => count_of(count))
+  for from in 0..stops {
+    for to in from + 1..stops {
+      at = from * stops + to
+      riders = whole_part(table[at])
+      rounded[at] = riders
+
+      // A fit that ran out of passes can overshoot a count, which then has nobody to spare.
+      spare_on[from] = spare_on[from].saturating_sub(riders)
+      spare_off[to] = spare_off[to].saturating_sub(riders)
+
+      fraction = table[at] - F64(riders)
+      if fraction > 0.0 {
+        candidates.push(Candidate { from, to, cost: cost_of(fraction, is_unseen[at]) })
+      }
+    }
+  }
+
+  for candidate in cheapest_choice(candidates, spare_on, spare_off) {
+    at = candidate.from * stops + candidate.to
+    rounded[at] = Int(whole_part(table[at])) + 1
+  }
+
+  List.filled_by(stops, to => List.filled_by(to, from => rounded[from * stops + to]))
+}
+
+fn count_of(count: Int) -> u32 {
+  u32.of(count) else panic("a possible count is within the seats")
+}
+
+fn whole_part(fitted: F64) -> u32 {
+  u32(fitted.to_int(0, u32.max_value()) else panic("a fitted trip is within the seats"))
+}
+
+// The number of trips to round up is fixed, so the total error is least when their fractions are
+// the largest.
+fn cost_of(fraction: F64, is_unseen: Bool) -> u32 {
+  shortfall = ((1.0 - fraction) * F64(parts_per_rider)).to_int(0, parts_per_rider)
+    else panic("a fraction is between 0 and 1")
+  u32(shortfall) + if is_unseen { unseen_cost } else { 0 }
+}
+
+// Gives as many spare riders a trip as it can, at most one on each candidate, at the least cost.
+// Each flows from the source, to the stop where they board, to the one where they alight, to the
+// sink.
+fn cheapest_choice(candidates: [Candidate], spare_on: [u32], spare_off: [u32]) -> List<Candidate> {
+  require spare_on.size == spare_off.size
+
+  stops = spare_on.size
+  (source, sink) = (2 * stops, 2 * stops + 1)
+  edges = candidates.map(trip => (Int(trip.from), stops + trip.to))
+    + List.filled_by(stops, stop => (source, stop))
+    + List.filled_by(stops, stop => (stops + stop, sink))
+  capacities = List.filled(candidates.size, u32(1)) + spare_on + spare_off
+  costs = candidates.map(trip => trip.cost) + List.filled(2 * stops, u32(0))
+
+  network = graph.Network.from_edges(sink + 1, edges) else panic("a route has under 2^30 trips")
+  flow = network.min_cost_flow(source, sink, capacities, costs, Int.max_value())
+
+  var chosen = List<Candidate>()
+  for at, candidate in candidates {
+    if flow.edge_flows[at] > 0 { chosen.push(candidate) }
+  }
+
+  chosen
+}

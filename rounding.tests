@@ -1,0 +1,90 @@
+import ./fitting
+import ./runs { Party, Run, rough_survey, run_of, table_of }
+
+// Three stops send one rider each to three later ones. In each row, every share is below a half.
+const shares = table_of(6, [
+  (0, 3, 0.35),
+  (0, 4, 0.4),
+  (0, 5, 0.25),
+  (1, 3, 0.45),
+  (1, 4, 0.2),
+  (1, 5, 0.35),
+  (2, 3, 0.2),
+  (2, 4, 0.4),
+  (2, 5, 0.4),
+])
+
+fn round_shares(is_unseen: [Bool]) -> List<List<Int>> {
+  round(shares, is_unseen, [1, 1, 1, 0, 0, 0], [0, 0, 0, 1, 1, 1])[3..]
+    .map(column => copy column[..3])
+}
+
+test "no rider is lost where every share would round to zero" {
+  // These shares add up to 1.25, and no other three do as well.
+  expect round_shares(List.filled(36, false)) == [[0, 1, 0], [1, 0, 0], [0, 0, 1]]
+}
+
+test "a trip that the survey never saw is passed over" {
+  var is_unseen = List.filled(36, false)
+  is_unseen[1 * 6 + 3] = true
+  expect round_shares(is_unseen) == [[1, 0, 0], [0, 0, 1], [0, 1, 0]]
+}
+
+// Lower is better, and the riders on unseen trips count first.
+fn score(whole: [F64], fitted: [F64], is_unseen: [Bool]) -> (Int, F64) {
+  var unseen = 0, error = 0.0
+  for at, riders in whole {
+    if is_unseen[at] and riders > fitted[at] { unseen += 1 }
+    error += (riders - fitted[at]).abs()
+  }
+
+  (unseen, error)
+}
+
+fn meets(whole: [F64], run: Run) -> Bool {
+  var on = List.filled(run.stops, 0.0), off = List.filled(run.stops, 0.0)
+  for at, riders in whole {
+    on[at / run.stops] += riders
+    off[at % run.stops] += riders
+  }
+
+  on == run.boardings.map(count => F64(count)) and off == run.alightings.map(count => F64(count))
+}
+
+// Tries every way of rounding each trip up or down.
+fn best_score(fitted: [F64], is_unseen: [Bool], run: Run) -> (Int, F64)? {
+  var open = List<Int>(), best: (Int, F64)? = none
+  for at, riders in fitted {
+    if riders != riders.floor() { open.push(at) }
+  }
+
+  for choice in 0..1 << open.size {
+    var whole = fitted.map(riders => riders.floor())
+    for bit, at in open { whole[at] += F64((choice >> bit) & 1) }
+    if not meets(whole, run) { continue }
+    found = score(whole, fitted, is_unseen)
+    if best is not some((unseen, error))
+        or found.0 < unseen
+        or (found.0 == unseen and found.1 < error) {
+      best = found
+    }
+  }
+
+  best
+}
+
+test "no other rounding that meets the counts is better" (parties: List<Party>, seed: u8) {
+  run = run_of(5, parties)
+  var fitted = rough_survey(5, seed)
+  is_unseen = fitted.map(weight => weight == 0.0)
+  expect fitting.fit(edit fitted, run.boardings, run.alightings, 100_000).is_converged
+
+  exits = round(fitted, is_unseen, run.boardings, run.alightings)
+  whole = List.filled_by(25, at => F64(exits[at % 5].get(at / 5) else 0))
+  expect meets(whole, run)
+  expect every at, riders in whole { riders == fitted[at].floor() or riders == fitted[at].ceil() }
+
+  (unseen, error) = score(whole, fitted, is_unseen)
+  best = best_score(fitted, is_unseen, run) else panic("the rounding above is one")
+  expect unseen == best.0 and error <= best.1 + 0.001
+}
