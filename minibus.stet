@@ -4,16 +4,57 @@
 must only panic explicitly
 
 import ./counts { Fault, first_fault }
+import ./fitting { Fit, PassLimit }
+import ./rounding
+import ./settling
+import ./tables { Trip }
+
+// Most surveys take far fewer passes. One with many zeros that the counts contradict can take more.
+export const default_max_passes: u32 = 100_000
 
 // Why the library won't use what it was given.
-pub type Refusal = wrong_size | impossible_counts(Fault)
+pub type Refusal = wrong_size | impossible_counts(Fault) | bad_weight(Trip)
 
 // Fails unless a bus with this many seats could have produced the counts.
 export fn check_counts(boardings: [Int], alightings: [Int], seats: u32) fails Refusal {
   claim succeeds == counts.are_possible(boardings, alightings, seats)
   claim if fails :impossible_counts(fault) { fault.is_first(boardings, alightings, seats) }
   claim (fails :wrong_size) == (boardings.size != alightings.size)
+  claim never (fails :bad_weight(_))
 
   if boardings.size != alightings.size { fail :wrong_size }
   if first_fault(boardings, alightings, seats) is some(fault) { fail :impossible_counts(fault) }
+}
+
+// Replaces the survey in `table` with the number of riders who make each trip. The trip from one
+// stop to another is at `from * stops + to`. Whatever the result says of the fit, the table meets
+// both counts exactly. A refusal leaves it as it was.
+export fn estimate(
+  boardings: [Int],
+  alightings: [Int],
+  seats: u32,
+  edit table: [F64],
+  max_passes: PassLimit = default_max_passes,
+) -> Fit fails Refusal {
+  spec stops = boardings.size
+
+  claim succeeds
+    == (counts.are_possible(boardings, alightings, seats) and tables.is_survey(old table, stops))
+  claim if succeeds { tables.explains(table, boardings, alightings) }
+  claim if fails { identical(table, old table) }
+  claim (fails :wrong_size) == (alightings.size != stops or table.size != stops * stops)
+  claim if fails :impossible_counts(fault) { fault.is_first(boardings, alightings, seats) }
+  claim if fails :bad_weight(_) { counts.are_possible(boardings, alightings, seats) }
+
+  if boardings.size.checked_mul(boardings.size) != table.size { fail :wrong_size }
+  check_counts(boardings, alightings, seats)
+  if tables.first_bad_weight(table, boardings.size) is some(trip) { fail :bad_weight(trip) }
+
+  is_unseen = table.map(weight => weight == 0.0)
+  fit = fitting.fit(edit table, boardings, alightings, max_passes)
+  proposal = rounding.round(table, is_unseen, boardings, alightings)
+  exits = settling.settle(proposal, boardings, alightings, seats)
+  tables.write(edit table, exits)
+  proof tables.counts_carry_over(table, exits, boardings, alightings)
+  fit
 }

@@ -1,3 +1,5 @@
+import ./runs { Party, Run, Stops, rough_survey, run_of, table_of }
+
 test "counts are accepted, or refused with a reason" {
   check_counts([2, 0], [0, 2], 19)
   expect check_counts([2, 0], [2], 19) fails :wrong_size
@@ -5,4 +7,108 @@ test "counts are accepted, or refused with a reason" {
     stop: 0,
     reason: :overfull,
   })
+}
+
+fn estimated(run: Run, survey: [F64]) -> List<F64> {
+  var table = copy survey
+  expect estimate(run.boardings, run.alightings, u32.max_value(), edit table).is_converged
+  table
+}
+
+fn expect_meets_counts(table: [F64], run: Run) {
+  var on = List.filled(run.stops, 0), off = List.filled(run.stops, 0)
+  for at, cell in table {
+    (from, to) = (at / run.stops, at % run.stops)
+    riders = cell.to_int() else panic("{cell} riders")
+    expect F64(riders) == cell and if from < to { riders >= 0 } else { riders == 0 }
+    on[from] += riders
+    off[to] += riders
+  }
+
+  expect on == run.boardings and off == run.alightings
+}
+
+test "a survey becomes whole riders" {
+  // The fit sends 3.75 riders on each of the heavier trips, and 1.25 on the lighter ones.
+  var table = table_of(4, [(0, 2, 3.0), (0, 3, 1.0), (1, 2, 1.0), (1, 3, 3.0)])
+  _ = estimate([5, 5, 0, 0], [0, 0, 5, 5], 16, edit table)
+  expect table == table_of(4, [(0, 2, 4.0), (0, 3, 1.0), (1, 2, 1.0), (1, 3, 4.0)])
+}
+
+test "a route with no riders has no trips" {
+  stops = each(0, 1, 3)
+  var table = List.filled(stops * stops, 1.0)
+  _ = estimate(List.filled(stops, 0), List.filled(stops, 0), 0, edit table)
+  expect table == List.filled(stops * stops, 0.0)
+}
+
+test "a refusal leaves the survey as it was" {
+  var table = [7.0, 0.5, 7.0, 7.0]
+  expect estimate([2, 0], [0, 2], 1, edit table) fails :impossible_counts(Fault {
+    stop: 0,
+    reason: :overfull,
+  })
+
+  expect estimate([2, 0, 0], [0, 0, 2], 19, edit table) fails :wrong_size
+  expect estimate([2, 0], [2], 19, edit table) fails :wrong_size
+  expect table == [7.0, 0.5, 7.0, 7.0]
+}
+
+test "a bad weight is refused on a forward trip, and ignored on any other" {
+  bad = each(-1.0, F64.infinity(), 0.0 / 0.0)
+  var table = [0.0, bad, 0.0, 0.0]
+  expect estimate([2, 0], [0, 2], 19, edit table) fails :bad_weight(Trip { from: 0, to: 1 })
+
+  table = [bad, 1.0, bad, bad]
+  _ = estimate([2, 0], [0, 2], 19, edit table)
+  expect table == [0.0, 2.0, 0.0, 0.0]
+}
+
+test "a survey of the true trips gives them back" (stops: Stops, parties: List<Party>) {
+  run = run_of(stops, parties)
+  expect estimated(run, run.trips.map(riders => riders / 7.0)) == run.trips
+}
+
+test "nobody makes an unseen trip if the seen ones can meet the counts" (
+  stops: Stops,
+  parties: List<Party>,
+  seed: u8,
+) {
+  run = run_of(stops, parties)
+  noise = rough_survey(stops, seed)
+  survey =
+    List.filled_by(stops * stops, at => if run.trips[at] > 0.0 { 1.0 + noise[at] } else { 0.0 })
+  expect every at, riders in estimated(run, survey) { survey[at] > 0.0 or riders == 0.0 }
+}
+
+test "each trip is less than a rider from its fitted value" (
+  stops: Stops,
+  parties: List<Party>,
+  seed: u8,
+) {
+  run = run_of(stops, parties)
+  var fitted = rough_survey(stops, seed)
+  table = estimated(run, fitted)
+  _ = fitting.fit(edit fitted, run.boardings, run.alightings, default_max_passes)
+  expect every at, riders in table { (riders - fitted[at]).abs() < 1.0 }
+  expect_meets_counts(table, run)
+}
+
+test "the counts are met whatever the weights, their size or the passes" (
+  stops: Stops,
+  parties: List<Party>,
+  weights: List<F64>,
+) {
+  var run = run_of(stops, parties)
+  scale = each(1, u32.max_value() / max(run.boardings.sum(), 1))
+  run.boardings = run.boardings.map(count => count * scale)
+  run.alightings = run.alightings.map(count => count * scale)
+
+  var table = List.filled(stops * stops, 0.0)
+  for at, weight in weights {
+    if weight.is_finite() { table[at * 11 % table.size] = weight.abs() }
+  }
+
+  _ = estimate(run.boardings, run.alightings, u32.max_value(), edit table, each(1, 300))
+  expect_meets_counts(table, run)
 }

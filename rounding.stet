@@ -49,6 +49,7 @@ pub fn round(
     }
   }
 
+  prove every candidate in candidates { candidate.from < stops and candidate.to < stops }
   for candidate in cheapest_choice(candidates, spare_on, spare_off) {
     at = candidate.from * stops + candidate.to
     rounded[at] = Int(whole_part(table[at])) + 1
@@ -78,6 +79,8 @@ fn cost_of(fraction: F64, is_unseen: Bool) -> u32 {
 // sink.
 fn cheapest_choice(candidates: [Candidate], spare_on: [u32], spare_off: [u32]) -> List<Candidate> {
   require spare_on.size == spare_off.size
+
+  claim every candidate in result { candidates.has(candidate) }
 
   stops = spare_on.size
   (source, sink) = (2 * stops, 2 * stops + 1)

@@ -1,0 +1,151 @@
+// The caller's table, which holds the survey on the way in and whole riders on the way out.
+// The trip from one stop to another is at `from * stops + to`.
+
+import ./settling { meets_counts, riders_from }
+
+pub data Trip { from: Size, to: Size }
+
+// The weights of backward trips are never read, so they can be anything.
+pub spec fn is_survey(table: [F64], stops: Int) -> Bool {
+  table.size == stops * stops and every from in 0..stops {
+    every to in from + 1..stops { is_weight(table[from * stops + to]) }
+  }
+}
+
+pub fn is_weight(number: F64) -> Bool { number.is_finite() and number >= 0.0 }
+
+pub fn first_bad_weight(table: [F64], stops: Size) -> Trip? {
+  require table.size == stops * stops
+
+  claim (result is none) == is_survey(table, stops)
+  claim if result is some(trip) {
+    trip.from < trip.to < stops and not is_weight(table[trip.from * stops + trip.to])
+  }
+
+  for from in 0..stops {
+    for to in from + 1..stops {
+      if not is_weight(table[from * stops + to]) { return Trip { from, to } }
+    }
+  }
+
+  none
+}
+
+// The number in a cell, as an integer. `is_whole` says that this loses nothing.
+pub spec fn riders(table: [F64], stops: Int, from: Int, to: Int) -> Int {
+  (table.get(from * stops + to) else 0.0).to_int() else 0
+}
+
+pub spec fn is_whole(table: [F64], stops: Int) -> Bool {
+  table.size == stops * stops and every from in 0..stops {
+    every to in 0..stops {
+      0 <= riders(table, stops, from, to) <= u32.max_value()
+        and table[from * stops + to] == F64(riders(table, stops, from, to))
+    }
+  }
+}
+
+pub spec fn is_forward_only(table: [F64], stops: Int) -> Bool {
+  every from in 0..stops {
+    every to in 0..=from { riders(table, stops, from, to) == 0 }
+  }
+}
+
+pub spec fn rows_add_up(table: [F64], boardings: [Int]) -> Bool {
+  stops = boardings.size
+  every from in 0..stops {
+    range_list(0, stops).sum(to => riders(table, stops, from, to)) == boardings[from]
+  }
+}
+
+pub spec fn columns_add_up(table: [F64], alightings: [Int]) -> Bool {
+  stops = alightings.size
+  every to in 0..stops {
+    range_list(0, stops).sum(from => riders(table, stops, from, to)) == alightings[to]
+  }
+}
+
+// Whether the table is one way that the counted riders could have traveled.
+pub spec fn explains(table: [F64], boardings: [Int], alightings: [Int]) -> Bool {
+  boardings.size == alightings.size
+    and is_whole(table, boardings.size)
+    and is_forward_only(table, boardings.size)
+    and rows_add_up(table, boardings)
+    and columns_add_up(table, alightings)
+}
+
+// Overwrites the table with the riders in `exits`.
+pub fn write(edit table: [F64], exits: [List<Int>]) {
+  require table.size == exits.size * exits.size
+
+  proved require every column in exits {
+    every count in column { 0 <= count <= u32.max_value() }
+  }
+
+  claim is_whole(table, exits.size) and holds(table, exits)
+
+  stops = exits.size
+  for at in 0..table.size {
+    invariant every done in 0..at {
+      table[done] == F64(exits[done % stops].get(done / stops) else 0)
+    }
+
+    table[at] = F64(exits[at % stops].get(at / stops) else 0)
+  }
+
+  prove every from in 0..stops {
+    every to in 0..stops { table[from * stops + to] == F64(exits[to].get(from) else 0) }
+  }
+}
+
+pub spec fn holds(table: [F64], exits: [List<Int>]) -> Bool {
+  every from in 0..exits.size {
+    every to in 0..exits.size {
+      riders(table, exits.size, from, to) == (exits[to].get(from) else 0)
+    }
+  }
+}
+
+pub proof fn counts_carry_over(
+  table: [F64],
+  exits: [List<Int>],
+  boardings: [Int],
+  alightings: [Int],
+) {
+  require meets_counts(exits, boardings, alightings),
+    is_whole(table, exits.size),
+    holds(table, exits)
+
+  claim explains(table, boardings, alightings)
+
+  stops = exits.size
+  prove every from in 0..stops {
+    range_list(0, stops).sum(to => riders(table, stops, from, to)) == riders_from(exits, from)
+  } by {
+    row_carries_over(table, exits, from, stops)
+  }
+
+  prove every to in 0..stops {
+    range_list(0, stops).sum(from => riders(table, stops, from, to)) == exits[to].sum()
+  } by {
+    column_carries_over(table, exits, to, stops)
+  }
+}
+
+proof fn row_carries_over(table: [F64], exits: [List<Int>], from: Int, end: Int) {
+  require holds(table, exits), 0 <= from < exits.size, 0 <= end <= exits.size
+
+  claim range_list(0, end).sum(to => riders(table, exits.size, from, to))
+    == riders_from(exits[..end], from)
+
+  if end > 0 { row_carries_over(table, exits, from, end - 1) }
+}
+
+proof fn column_carries_over(table: [F64], exits: [List<Int>], to: Int, end: Int) {
+  require holds(table, exits), 0 <= to < exits.size, 0 <= end <= exits.size
+
+  claim range_list(0, end).sum(from => riders(table, exits.size, from, to))
+    == exits[to][..min(end, exits[to].size)].sum()
+
+  if end > 0 { column_carries_over(table, exits, to, end - 1) }
+}
