@@ -13,6 +13,9 @@ var (
 	// ErrWrongSize means that the arguments disagree about the number of stops.
 	ErrWrongSize = errors.New("the inputs disagree about the number of stops")
 
+	// ErrNoPasses means that the limit on the passes was 0.
+	ErrNoPasses = errors.New("the fit needs at least one pass")
+
 	// ErrStopped means that the library ran out of memory, or met a bug of its own.
 	ErrStopped = errors.New("the minibus library stopped")
 )
@@ -51,6 +54,15 @@ func (err *CountsError) Error() string {
 	return fmt.Sprintf("at stop %d, %v", err.Stop, err.Reason)
 }
 
+// A WeightError names a forward trip whose weight in the survey is negative, infinite or NaN.
+type WeightError struct {
+	From, To int
+}
+
+func (err *WeightError) Error() string {
+	return fmt.Sprintf("the survey's weight from stop %d to stop %d is negative or not finite", err.From, err.To)
+}
+
 func refusalError(refusal *C.minibus_Refusal) error {
 	switch refusal.kind {
 	case C.minibus_Refusal_wrong_size:
@@ -58,6 +70,9 @@ func refusalError(refusal *C.minibus_Refusal) error {
 	case C.minibus_Refusal_impossible_counts:
 		fault := (*C.minibus_Fault)(unsafe.Pointer(&refusal.anon0))
 		return &CountsError{Stop: int(fault.stop), Reason: Reason(fault.reason)}
+	case C.minibus_Refusal_bad_weight:
+		trip := (*C.minibus_Trip)(unsafe.Pointer(&refusal.anon0))
+		return &WeightError{From: int(trip.from), To: int(trip.to)}
 	}
 	panic(fmt.Sprintf("minibus: the library has a refusal that this package lacks: %d", refusal.kind))
 }

@@ -1,7 +1,7 @@
 // Package minibus estimates who rides from where to where, from counts of who gets on and off.
 //
 // Stops are numbered from 0, in the order that the bus reaches them. Any number of goroutines may
-// call it at once.
+// call it at once, each with a table of its own.
 package minibus
 
 // #cgo LDFLAGS: ${SRCDIR}/lib/libminibus.a
@@ -43,6 +43,49 @@ func Check(counts Counts) error {
 		return refusalError((*C.minibus_Refusal)(unsafe.Pointer(&result.anon0)))
 	}
 	return nil
+}
+
+// DefaultMaxPasses is how many times Estimate may scale the rows and columns.
+const DefaultMaxPasses = C.minibus_default_max_passes
+
+// A Fit says how near the scaling came to the counts, before any rounding. The rounded table meets
+// the counts exactly in any case, but follows the survey less closely if the fit didn't converge.
+type Fit struct {
+	Passes    int
+	Gap       float64 // The riders by which the rows missed their counts, all together.
+	Converged bool    // False if the passes ran out first.
+}
+
+// Estimate replaces the survey in table with the whole number of riders who make each trip. The
+// trip from one stop to another is table[from*stops+to].
+//
+// It refuses what Check does, a table of the wrong size with ErrWrongSize, and a bad survey with a
+// *WeightError. Those leave the table as it was. After ErrStopped, its contents are unspecified.
+func Estimate(counts Counts, table []float64) (Fit, error) {
+	return EstimateWithin(counts, table, DefaultMaxPasses)
+}
+
+// EstimateWithin is Estimate with another limit on the passes, which has to be at least 1.
+func EstimateWithin(counts Counts, table []float64, maxPasses uint32) (Fit, error) {
+	if maxPasses == 0 {
+		return Fit{}, ErrNoPasses
+	}
+
+	cells := C.minibus_MutableF64Slice{data: (*C.double)(unsafe.SliceData(table)), size: C.size_t(len(table))}
+	var result C.minibus_FitOrRefusal
+	err := call(func(heap *C.minibus_Heap) C.minibus_TryStatus {
+		return C.minibus_try_estimate(heap,
+			intSlice(counts.Boardings), intSlice(counts.Alightings), C.uint32_t(counts.Seats),
+			cells, C.uint32_t(maxPasses), &result)
+	})
+	if err != nil {
+		return Fit{}, err
+	}
+	if result.kind == C.minibus_FitOrRefusal_failed {
+		return Fit{}, refusalError((*C.minibus_Refusal)(unsafe.Pointer(&result.anon0)))
+	}
+	fit := (*C.minibus_Fit)(unsafe.Pointer(&result.anon0))
+	return Fit{Passes: int(fit.passes), Gap: float64(fit.gap), Converged: bool(fit.is_converged)}, nil
 }
 
 // call gives one call of the library a heap, and turns a panic or a lack of memory into an error.
