@@ -1,0 +1,84 @@
+// Plan reads one run of a route as JSON from standard input, and prints who rode from where to where.
+package main
+
+import (
+	"encoding/json"
+	"errors"
+	"fmt"
+	"io"
+	"os"
+	"text/tabwriter"
+
+	"headcounts/minibus"
+)
+
+type route struct {
+	Seats uint32
+	Stops []stop
+}
+
+type stop struct {
+	Name    string
+	On, Off int64
+	Survey  []float64 // The weight of the trip from here to each stop of the route.
+}
+
+func main() {
+	if err := plan(os.Stdin, os.Stdout, os.Stderr); err != nil {
+		fmt.Fprintln(os.Stderr, "plan:", err)
+		os.Exit(1)
+	}
+}
+
+func plan(input io.Reader, output, warnings io.Writer) error {
+	var run route
+	decoder := json.NewDecoder(input)
+	decoder.DisallowUnknownFields()
+	if err := decoder.Decode(&run); err != nil {
+		return fmt.Errorf("can't read the route: %w", err)
+	}
+
+	counts := minibus.Counts{Seats: run.Seats}
+	var table []float64
+	for _, stop := range run.Stops {
+		if len(stop.Survey) != len(run.Stops) {
+			return fmt.Errorf("at %s, the survey needs %d weights", stop.Name, len(run.Stops))
+		}
+		counts.Boardings = append(counts.Boardings, stop.On)
+		counts.Alightings = append(counts.Alightings, stop.Off)
+		table = append(table, stop.Survey...)
+	}
+
+	fit, err := minibus.Estimate(counts, table)
+	if err != nil {
+		return withNames(err, run.Stops)
+	}
+	if !fit.Converged {
+		fmt.Fprintf(warnings, "plan: the fit stopped %.2f riders short, so the survey is followed loosely\n", fit.Gap)
+	}
+	return printTrips(output, run.Stops, table)
+}
+
+// withNames rewords an error, since the library only knows the stops by their numbers.
+func withNames(err error, stops []stop) error {
+	var counts *minibus.CountsError
+	if errors.As(err, &counts) {
+		return fmt.Errorf("at %s, %v", stops[counts.Stop].Name, counts.Reason)
+	}
+	var weight *minibus.WeightError
+	if errors.As(err, &weight) {
+		return fmt.Errorf("the survey's weight from %s to %s is negative", stops[weight.From].Name, stops[weight.To].Name)
+	}
+	return err
+}
+
+func printTrips(output io.Writer, stops []stop, table []float64) error {
+	columns := tabwriter.NewWriter(output, 0, 0, 2, ' ', 0)
+	fmt.Fprintln(columns, "From\tTo\tRiders")
+	for at, riders := range table {
+		if riders > 0 {
+			fmt.Fprintf(columns, "%s\t%s\t%.0f\n", stops[at/len(stops)].Name, stops[at%len(stops)].Name, riders)
+		}
+	}
+	return columns.Flush()
+}

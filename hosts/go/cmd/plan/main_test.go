@@ -1,0 +1,46 @@
+package main
+
+import (
+	_ "embed"
+	"strings"
+	"testing"
+)
+
+//go:embed sai_kung.json
+var saiKung string
+
+func TestTheSampleRoute(t *testing.T) {
+	want := `From            To              Riders
+Choi Hung       Tseng Lan Shue  2
+Choi Hung       Ho Chung        2
+Choi Hung       Pak Sha Wan     3
+Choi Hung       Sai Kung        10
+Tseng Lan Shue  Ho Chung        1
+Tseng Lan Shue  Sai Kung        2
+Ho Chung        Pak Sha Wan     2
+Ho Chung        Sai Kung        2
+Pak Sha Wan     Sai Kung        2
+`
+	var output, warnings strings.Builder
+	err := plan(strings.NewReader(saiKung), &output, &warnings)
+	if err != nil || output.String() != want || warnings.Len() > 0 {
+		t.Errorf("got %v, %q and\n%s", err, warnings.String(), output.String())
+	}
+}
+
+func TestRefusalsUseTheStopsNames(t *testing.T) {
+	for _, test := range []struct{ old, new, want string }{
+		{`"seats": 19`, `"seats": 18`, "at Ho Chung, the bus leaves with more riders than seats"},
+		{`"off": 2,`, `"off": 18,`, "at Tseng Lan Shue, more riders get off than were aboard"},
+		{`"off": 16`, `"off": 15`, "at Sai Kung, riders are still aboard at the end of the route"},
+		{`0, 6]`, `0, -6]`, "the survey's weight from Pak Sha Wan to Sai Kung is negative"},
+		{`0, 6]`, `6]`, "at Pak Sha Wan, the survey needs 5 weights"},
+		{`"seats"`, `"seat"`, `can't read the route: json: unknown field "seat"`},
+	} {
+		var output strings.Builder
+		err := plan(strings.NewReader(strings.Replace(saiKung, test.old, test.new, 1)), &output, &output)
+		if err == nil || err.Error() != test.want || output.Len() > 0 {
+			t.Errorf("got %v and %q, want %s", err, output.String(), test.want)
+		}
+	}
+}
