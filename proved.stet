@@ -1,0 +1,109 @@
+// This file is only here for its proofs. They check the rules for counts against what a table says
+// about the riders themselves, so a slip in those rules can't go unnoticed.
+
+import ./counts { are_possible, reason_at }
+import ./fitting
+import ./minibus
+import ./tables { explains, riders }
+
+// The riders who get on before one stop, and off at or after another.
+pub spec fn riding(table: [F64], stops: Int, on_before: Int, off_from: Int) -> Int {
+  range_list(0, on_before)
+    .sum(from => range_list(off_from, stops).sum(to => riders(table, stops, from, to)))
+}
+
+// Everyone in the table has a seat, on the way to every stop.
+pub spec fn seats_everyone(table: [F64], stops: Int, seats: Int) -> Bool {
+  every stop in 0..=stops { riding(table, stops, stop, stop) <= seats }
+}
+
+pub fn estimate_never_overfills(
+  boardings: [Int],
+  alightings: [Int],
+  seats: u32,
+  edit table: [F64],
+  max_passes: fitting.PassLimit,
+) {
+  claim if succeeds { seats_everyone(table, boardings.size, seats) }
+
+  _ = minibus.estimate(boardings, alightings, seats, edit table, max_passes)
+  proof possible_counts_fit(table, boardings, alightings, seats)
+}
+
+// Counts that were taken correctly on a real run are never refused.
+pub proof fn real_runs_are_possible(table: [F64], boardings: [Int], alightings: [Int], seats: u32) {
+  require explains(table, boardings, alightings), seats_everyone(table, boardings.size, seats)
+
+  claim are_possible(boardings, alightings, seats)
+
+  stops = boardings.size
+  prove every stop in 0..stops { reason_at(boardings, alightings, seats, stop) is none } by {
+    riding_from_counts(table, boardings, alightings, stop, stop + 1)
+    riding_from_counts(table, boardings, alightings, stop + 1, stop + 1)
+    riding_bounds(table, stops, stop, stop + 1)
+    riding_bounds(table, stops, stop + 1, stop + 1)
+    prove range_list(0, stops).sum(to => riders(table, stops, stop, to)) >= 0
+    prove range_list(0, stops).sum(from => riders(table, stops, from, stop)) >= 0
+  }
+}
+
+proof fn possible_counts_fit(table: [F64], boardings: [Int], alightings: [Int], seats: u32) {
+  require explains(table, boardings, alightings), are_possible(boardings, alightings, seats)
+
+  claim seats_everyone(table, boardings.size, seats)
+
+  stops = boardings.size
+  prove every stop in 0..=stops { riding(table, stops, stop, stop) <= seats } by {
+    riding_from_counts(table, boardings, alightings, stop, stop)
+    prove stop == 0 or reason_at(boardings, alightings, seats, stop - 1) is none
+  }
+}
+
+proof fn riding_bounds(table: [F64], stops: Int, on_before: Int, off_from: Int) {
+  require tables.is_whole(table, stops), 0 <= on_before <= stops, 0 <= off_from <= stops
+
+  claim riding(table, stops, on_before, off_from) >= 0
+  claim if off_from == stops { riding(table, stops, on_before, off_from) == 0 }
+
+  if on_before > 0 {
+    riding_bounds(table, stops, on_before - 1, off_from)
+    prove range_list(off_from, stops).sum(to => riders(table, stops, on_before - 1, to)) >= 0
+  }
+}
+
+// All who have got off so far got on earlier, so they can be subtracted.
+proof fn riding_from_counts(
+  table: [F64],
+  boardings: [Int],
+  alightings: [Int],
+  on_before: Int,
+  off_from: Int,
+) {
+  require explains(table, boardings, alightings)
+  require 0 <= on_before <= boardings.size, 0 <= off_from <= min(on_before + 1, boardings.size)
+
+  decreases on_before + off_from
+  claim riding(table, boardings.size, on_before, off_from)
+    == boardings[..on_before].sum() - alightings[..off_from].sum()
+
+  stops = boardings.size
+  if off_from > 0 {
+    to = off_from - 1
+    riding_from_counts(table, boardings, alightings, on_before, to)
+    one_stop_later(table, stops, on_before, to)
+    prove range_list(on_before, stops).sum(from => riders(table, stops, from, to)) == 0
+    prove range_list(0, on_before).sum(from => riders(table, stops, from, to)) == alightings[to]
+  } else if on_before > 0 {
+    riding_from_counts(table, boardings, alightings, on_before - 1, 0)
+  }
+}
+
+proof fn one_stop_later(table: [F64], stops: Int, on_before: Int, stop: Int) {
+  require 0 <= on_before, 0 <= stop < stops
+
+  claim riding(table, stops, on_before, stop)
+    == riding(table, stops, on_before, stop + 1)
+      + range_list(0, on_before).sum(from => riders(table, stops, from, stop))
+
+  if on_before > 0 { one_stop_later(table, stops, on_before - 1, stop) }
+}
