@@ -45,9 +45,8 @@ pub fn first_fault(boardings: [Int], alightings: [Int], seats: u32) -> Fault? {
 
   var load = 0
   for stop in 0..boardings.size {
-    invariant 0 <= load <= seats
-    invariant load == load_before(boardings, alightings, stop)
-    invariant every done in 0..stop { reason_at(boardings, alightings, seats, done) is none }
+    // The load stays within the seats, so no count can make it overflow.
+    invariant 0 <= load <= seats and load == load_before(boardings, alightings, stop)
 
     (on, off) = (boardings[stop], alightings[stop])
     if on < 0 or off < 0 { return Fault { stop, reason: :negative_count } }

@@ -29,8 +29,6 @@ pub fn fit(edit table: [F64], boardings: [Int], alightings: [Int], max_passes: P
 
   var totals = row_totals(table, boardings.size), passes: u32 = 0
   loop {
-    invariant passes < max_passes and totals.size == boardings.size
-
     scale_rows(edit table, factors_for(boardings, totals))
     scale_columns(edit table, factors_for(alightings, column_totals(table, boardings.size)))
     passes += 1

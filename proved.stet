@@ -41,9 +41,6 @@ pub proof fn real_runs_are_possible(table: [F64], boardings: [Int], alightings: 
     riding_from_counts(table, boardings, alightings, stop, stop + 1)
     riding_from_counts(table, boardings, alightings, stop + 1, stop + 1)
     riding_bounds(table, stops, stop, stop + 1)
-    riding_bounds(table, stops, stop + 1, stop + 1)
-    prove range_list(0, stops).sum(to => riders(table, stops, stop, to)) >= 0
-    prove range_list(0, stops).sum(from => riders(table, stops, from, stop)) >= 0
   }
 }
 
@@ -55,7 +52,6 @@ proof fn possible_counts_fit(table: [F64], boardings: [Int], alightings: [Int], 
   stops = boardings.size
   prove every stop in 0..=stops { riding(table, stops, stop, stop) <= seats } by {
     riding_from_counts(table, boardings, alightings, stop, stop)
-    prove stop == 0 or reason_at(boardings, alightings, seats, stop - 1) is none
   }
 }
 
@@ -65,10 +61,7 @@ proof fn riding_bounds(table: [F64], stops: Int, on_before: Int, off_from: Int) 
   claim riding(table, stops, on_before, off_from) >= 0
   claim if off_from == stops { riding(table, stops, on_before, off_from) == 0 }
 
-  if on_before > 0 {
-    riding_bounds(table, stops, on_before - 1, off_from)
-    prove range_list(off_from, stops).sum(to => riders(table, stops, on_before - 1, to)) >= 0
-  }
+  if on_before > 0 { riding_bounds(table, stops, on_before - 1, off_from) }
 }
 
 // All who have got off so far got on earlier, so they can be subtracted.

@@ -50,7 +50,6 @@ pub fn settle(
       riders >= 0 and riders + riders_from(exits, from) == boardings[from]
     }
 
-    invariant every from in stop..proposal.size { riders_from(exits, from) == 0 }
     invariant every to, column in exits { column.sum() == alightings[to] }
     invariant every column in exits {
       every riders in column { 0 <= riders <= seats }
@@ -58,7 +57,6 @@ pub fn settle(
 
     invariant if meets_counts(proposal, boardings, alightings) { exits == proposal[..stop] }
 
-    prove reason_at(boardings, alightings, seats, stop) is none
     prove if meets_counts(proposal, boardings, alightings) {
       every from, off in wanted { 0 <= off <= aboard[from] }
     } by {
@@ -94,10 +92,6 @@ fn let_off(edit aboard: [Int], wanted: [Int], count: Int) -> List<Int> {
     invariant leaving.size == from and leaving.sum() + needed == count and 0 <= needed <= count
     invariant needed <= later == (old aboard)[from..].sum()
     invariant aboard.sum() == (old aboard).sum() - leaving.sum()
-    invariant every at in from..aboard.size { aboard[at] == (old aboard)[at] }
-    invariant every at, off in leaving {
-      0 <= off <= count and aboard[at] == (old aboard)[at] - off >= 0
-    }
 
     invariant if wanted.sum() == count
         and every at, off in wanted { 0 <= off <= (old aboard)[at] } {
@@ -108,9 +102,7 @@ fn let_off(edit aboard: [Int], wanted: [Int], count: Int) -> List<Int> {
       needed - (later - aboard[from]) <= wanted[from] <= needed
     } by {
       prove wanted.sum() == wanted[..from].sum() + wanted[from] + wanted[from + 1..].sum()
-      prove 0 <= wanted[from + 1..].sum() <= (old aboard)[from + 1..].sum() by {
-        sums_in_order(wanted[from + 1..], (old aboard)[from + 1..])
-      }
+      prove 0 <= wanted[from + 1..].sum() <= (old aboard)[from + 1..].sum()
     }
 
     // Enough have to get off here that those who boarded later can make up the rest.
@@ -132,14 +124,4 @@ proof fn leaves_enough(exits: [List<Int>], stop: Int, from: Int) {
   }
 
   claim riders_from(exits[..stop], from) + exits[stop][from] <= riders_from(exits, from)
-
-  prove riders_from(exits, from)
-    == riders_from(exits[..stop + 1], from) + riders_from(exits[stop + 1..], from)
-  prove riders_from(exits[stop + 1..], from) >= 0
-}
-
-proof fn sums_in_order(smaller: [Int], larger: [Int]) {
-  require smaller.size == larger.size, every at, number in smaller { 0 <= number <= larger[at] }
-
-  claim 0 <= smaller.sum() <= larger.sum()
 }

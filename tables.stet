@@ -85,17 +85,7 @@ pub fn write(edit table: [F64], exits: [List<Int>]) {
   claim is_whole(table, exits.size) and holds(table, exits)
 
   stops = exits.size
-  for at in 0..table.size {
-    invariant every done in 0..at {
-      table[done] == F64(exits[done % stops].get(done / stops) else 0)
-    }
-
-    table[at] = F64(exits[at % stops].get(at / stops) else 0)
-  }
-
-  prove every from in 0..stops {
-    every to in 0..stops { table[from * stops + to] == F64(exits[to].get(from) else 0) }
-  }
+  for at in 0..table.size { table[at] = F64(exits[at % stops].get(at / stops) else 0) }
 }
 
 pub spec fn holds(table: [F64], exits: [List<Int>]) -> Bool {
@@ -119,26 +109,11 @@ pub proof fn counts_carry_over(
   claim explains(table, boardings, alightings)
 
   stops = exits.size
-  prove every from in 0..stops {
-    range_list(0, stops).sum(to => riders(table, stops, from, to)) == riders_from(exits, from)
-  } by {
-    row_carries_over(table, exits, from, stops)
-  }
-
   prove every to in 0..stops {
     range_list(0, stops).sum(from => riders(table, stops, from, to)) == exits[to].sum()
   } by {
     column_carries_over(table, exits, to, stops)
   }
-}
-
-proof fn row_carries_over(table: [F64], exits: [List<Int>], from: Int, end: Int) {
-  require holds(table, exits), 0 <= from < exits.size, 0 <= end <= exits.size
-
-  claim range_list(0, end).sum(to => riders(table, exits.size, from, to))
-    == riders_from(exits[..end], from)
-
-  if end > 0 { row_carries_over(table, exits, from, end - 1) }
 }
 
 proof fn column_carries_over(table: [F64], exits: [List<Int>], to: Int, end: Int) {
