@@ -17,10 +17,15 @@
 4. The table never has more riders on the bus than it has seats.
 5. Impossible counts are refused, with the first bad stop named. Possible counts never are.
 6. A refusal leaves my survey as it was.
-7. The table follows my survey: each trip is its fitted value, rounded up or down.
+7. The table follows my survey: each trip is its fitted value, rounded up or down, unless I'm told
+   that the fit didn't converge.
 
 ## Other rules
 - At each stop, riders get off before others get on, so a full bus can swap all of its riders.
 - If one stop has several faults, the first of these is reported: a negative count, a negative
   load, an overfull bus, riders left aboard.
 - A route with no stops, or with no riders, is possible.
+- A weight of zero, or any below 10^-12 of the heaviest possible trip from its stop, counts as that
+  much. A stop whose weights are all zero is treated as if they were equal.
+- If several inputs are bad, sizes are reported first, then counts, then weights.
+- The same inputs always give the same table. A tie in rounding may go to either trip.
