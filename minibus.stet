@@ -45,6 +45,7 @@ export fn estimate(
   claim (fails :wrong_size) == (alightings.size != stops or table.size != stops * stops)
   claim if fails :impossible_counts(fault) { fault.is_first(boardings, alightings, seats) }
   claim if fails :bad_weight(_) { counts.are_possible(boardings, alightings, seats) }
+  claim if fails :bad_weight(trip) { trip.has_bad_weight(old table, stops) }
 
   if boardings.size.checked_mul(boardings.size) != table.size { fail :wrong_size }
   check_counts(boardings, alightings, seats)

@@ -55,13 +55,24 @@ test "a refusal leaves the survey as it was" {
 }
 
 test "a bad weight is refused on a forward trip, and ignored on any other" {
-  bad = each(-1.0, F64.infinity(), 0.0 / 0.0)
+  bad = each(-1.0, -0.5, -5e-324, F64.infinity(), -F64.infinity(), 0.0 / 0.0)
   var table = [0.0, bad, 0.0, 0.0]
   expect estimate([2, 0], [0, 2], 19, edit table) fails :bad_weight(Trip { from: 0, to: 1 })
 
   table = [bad, 1.0, bad, bad]
   _ = estimate([2, 0], [0, 2], 19, edit table)
   expect table == [0.0, 2.0, 0.0, 0.0]
+}
+
+test "the smallest and the largest weights are accepted" {
+  var table = [0.0, each(-0.0, 0.0, 5e-324, F64.max_value()), 0.0, 0.0]
+  _ = estimate([2, 0], [0, 2], 19, edit table)
+  expect table == [0.0, 2.0, 0.0, 0.0]
+}
+
+test "a bad weight is refused even on a trip that nobody could have made" {
+  var table = table_of(3, [(0, 1, 1.0), (1, 2, -0.5)])
+  expect estimate([2, 0, 0], [0, 2, 0], 19, edit table) fails :bad_weight(Trip { from: 1, to: 2 })
 }
 
 test "a survey of the true trips gives them back" (stops: Stops, parties: List<Party>) {

@@ -5,22 +5,30 @@ import ./settling { meets_counts, riders_from }
 
 pub data Trip { from: Size, to: Size }
 
+// The code has a test of its own, `is_weight`, so that a slip there can't change the claims too.
+// A NaN fails both comparisons.
+pub spec fn is_allowed_weight(number: F64) -> Bool { 0.0 <= number <= F64.max_value() }
+
 // The weights of backward trips are never read, so they can be anything.
 pub spec fn is_survey(table: [F64], stops: Int) -> Bool {
   table.size == stops * stops and every from in 0..stops {
-    every to in from + 1..stops { is_weight(table[from * stops + to]) }
+    every to in from + 1..stops { is_allowed_weight(table[from * stops + to]) }
   }
 }
 
-pub fn is_weight(number: F64) -> Bool { number.is_finite() and number >= 0.0 }
+pub spec fn Trip.has_bad_weight(self, table: [F64], stops: Int) -> Bool {
+  table.size == stops * stops
+    and @from < @to < stops
+    and not is_allowed_weight(table[@from * stops + @to])
+}
+
+fn is_weight(number: F64) -> Bool { number.is_finite() and number >= 0.0 }
 
 pub fn first_bad_weight(table: [F64], stops: Size) -> Trip? {
   require table.size == stops * stops
 
   claim (result is none) == is_survey(table, stops)
-  claim if result is some(trip) {
-    trip.from < trip.to < stops and not is_weight(table[trip.from * stops + trip.to])
-  }
+  claim if result is some(trip) { trip.has_bad_weight(table, stops) }
 
   for from in 0..stops {
     for to in from + 1..stops {
