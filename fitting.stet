@@ -20,15 +20,29 @@ pub data Fit {
   is_converged: Bool,  // False if the passes ran out first.
 }
 
+// A fit is called converged exactly when its gap is as small as README.md says, and it only gives
+// up when its passes have run out.
+pub spec fn Fit.is_honest(self, max_passes: Int) -> Bool {
+  1 <= @passes <= max_passes
+    and @is_converged == (@gap <= 0.01)
+    and (@is_converged or @passes == max_passes)
+}
+
 // Replaces the survey with a table of fractional riders. The counts have to be possible, and the
 // weights of forward trips finite and not negative.
 pub fn fit(edit table: [F64], boardings: [Int], alightings: [Int], max_passes: PassLimit) -> Fit {
   require boardings.size == alightings.size, table.size == boardings.size * boardings.size
 
+  claim terminates
+  claim result.is_honest(max_passes)
+
   seed(edit table, boardings, alightings)
 
   var totals = row_totals(table, boardings.size), passes: u32 = 0
   loop {
+    invariant passes < max_passes
+    decreases max_passes - passes
+
     scale_rows(edit table, factors_for(boardings, totals))
     scale_columns(edit table, factors_for(alightings, column_totals(table, boardings.size)))
     passes += 1

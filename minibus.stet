@@ -41,6 +41,7 @@ export fn estimate(
   claim succeeds
     == (counts.are_possible(boardings, alightings, seats) and tables.is_survey(old table, stops))
   claim if succeeds { tables.explains(table, boardings, alightings) }
+  claim if succeeds { result.is_honest(max_passes) }
   claim if fails { identical(table, old table) }
   claim (fails :wrong_size) == (alightings.size != stops or table.size != stops * stops)
   claim if fails :impossible_counts(fault) { fault.is_first(boardings, alightings, seats) }

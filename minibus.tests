@@ -75,6 +75,24 @@ test "a bad weight is refused even on a trip that nobody could have made" {
   expect estimate([2, 0, 0], [0, 2, 0], 19, edit table) fails :bad_weight(Trip { from: 1, to: 2 })
 }
 
+// The counts leave nobody for the trip from stop 1 to stop 2, and scaling only creeps toward that.
+// After n passes, the gap is `riders / n`, less up to 3% that the unseen trip from stop 0 takes.
+fn slow_fit(riders: Int) -> Fit {
+  var table = table_of(4, [(0, 2, 1.0), (1, 2, 1.0), (1, 3, 1.0)])
+  fit = estimate([riders, riders, 0, 0], [0, 0, riders, riders], u32.max_value(), edit table)
+  expect table == table_of(4, [(0, 2, F64(riders)), (1, 3, F64(riders))])
+  fit
+}
+
+test "a slow fit gets 100,000 passes, unless the caller says otherwise" {
+  finished = slow_fit(900)
+  expect finished.is_converged and 88_000 < finished.passes < 90_000
+
+  unfinished = slow_fit(2000)
+  expect not unfinished.is_converged and unfinished.passes == 100_000
+  expect (unfinished.gap - 0.02).abs() < 0.001
+}
+
 test "a survey of the true trips gives them back" (stops: Stops, parties: List<Party>) {
   run = run_of(stops, parties)
   expect estimated(run, run.trips.map(riders => riders / 7.0)) == run.trips

@@ -110,6 +110,22 @@ func TestAnUnfinishedFitStillMeetsTheCounts(t *testing.T) {
 	checkTable(t, counts, table)
 }
 
+// After n passes, this fit's gap is about 2000/n riders.
+func TestEstimateGivesUpAfter100000Passes(t *testing.T) {
+	counts := Counts{[]int64{2000, 2000, 0, 0}, []int64{0, 0, 2000, 2000}, 4000}
+	table := []float64{
+		0, 0, 1, 0,
+		0, 0, 1, 1,
+		0, 0, 0, 0,
+		0, 0, 0, 0,
+	}
+	fit, err := Estimate(counts, table)
+	if err != nil || fit.Converged || fit.Passes != 100_000 || math.Abs(fit.Gap-0.02) > 0.001 {
+		t.Fatalf("got %+v, %v", fit, err)
+	}
+	checkTable(t, counts, table)
+}
+
 func TestGoroutinesGetTheSameTablesAsOneCaller(t *testing.T) {
 	var group sync.WaitGroup
 	start := make(chan struct{})
