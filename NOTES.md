@@ -3,7 +3,8 @@
 ## Open questions about the spec
 - **Does a zero in the survey forbid a trip?** The survey is "rough", and the spec refuses only
   counts, so we take a zero to mean "never seen". The counts win: such a trip gets riders if they
-  can't be matched otherwise.
+  can't be matched otherwise. It can also get some when they could be, if the counts contradict the
+  survey's odds along a chain of stops by a factor of about 10^12 in all. Should that be ruled out?
 - **Are the counts for one run, or for many?** We take them as one run of one bus, from empty to
   empty. For the totals of several runs, pass the seats of all of them together. An overfull run
   can then hide among emptier ones.

@@ -1,4 +1,5 @@
-import ./runs { Party, Stops, rough_survey, run_of, table_of }
+import ./model { gap_of, plain_fit }
+import ./runs { Crowd, Party, RealStops, Stops, real_run, rough_survey, run_of, table_of }
 
 fn fitted(survey: [F64], boardings: [Int], alightings: [Int]) -> List<F64> {
   var table = copy survey
@@ -14,6 +15,15 @@ fn is_near(table: [F64], expected: [F64]) -> Bool {
 test "the fit keeps the survey's odds" {
   // Stops 0 and 1 send 10 riders each to stops 2 and 3. The odds are 9, and 7.5² / 2.5² = 9.
   survey = table_of(4, [(0, 1, 5.0), (0, 2, 9.0), (0, 3, 2.0), (1, 2, 1.0), (1, 3, 2.0)])
+  expected = table_of(4, [(0, 2, 7.5), (0, 3, 2.5), (1, 2, 2.5), (1, 3, 7.5)])
+  expect is_near(fitted(survey, [10, 10, 0, 0], [0, 0, 10, 10]), expected)
+}
+
+test "a weight below a trillionth of its stop's heaviest counts as that much" {
+  // The odds are 9 again, if the trip from stop 0 to stop 3 weighs 5e-12. Nobody gets off at stop
+  // 1, so the trip there isn't the heaviest.
+  light = each(0.0, 1e-300, 4e-12)
+  survey = table_of(4, [(0, 1, 1e6), (0, 2, 5.0), (0, 3, light), (1, 2, 1.0), (1, 3, 9e-12)])
   expected = table_of(4, [(0, 2, 7.5), (0, 3, 2.5), (1, 2, 2.5), (1, 3, 7.5)])
   expect is_near(fitted(survey, [10, 10, 0, 0], [0, 0, 10, 10]), expected)
 }
@@ -72,4 +82,19 @@ test "any survey is fitted to both counts" (stops: Stops, parties: List<Party>, 
 
   expect is_near(on, run.boardings.map(count => F64(count)))
   expect is_near(off, run.alightings.map(count => F64(count)))
+}
+
+// A few of these need tens of thousands of passes, so both fits are cut short at the same one.
+test "a real route's fit agrees with the plain one, and reports its true gap" (
+  stops: RealStops,
+  crowd: Crowd,
+  seed: u16,
+) {
+  run = real_run(stops, crowd, seed)
+  survey = rough_survey(stops, seed)
+  max_passes: PassLimit = each(3, 1000)
+  var table = copy survey
+  result = fit(edit table, run.boardings, run.alightings, max_passes)
+  expect is_near(table, plain_fit(survey, run, max_passes))
+  expect (result.gap - gap_of(table, run)).abs() < 1e-6
 }

@@ -1,4 +1,6 @@
-import ./runs { Party, Run, Stops, rough_survey, run_of, table_of }
+import random
+import ./model { plain_fit }
+import ./runs { Crowd, Party, RealStops, Run, Stops, real_run, rough_survey, run_of, table_of }
 
 test "counts are accepted, or refused with a reason" {
   check_counts([2, 0], [0, 2], 19)
@@ -140,4 +142,65 @@ test "the counts are met whatever the weights, their size or the passes" (
 
   _ = estimate(run.boardings, run.alightings, u32.max_value(), edit table, each(1, 300))
   expect_meets_counts(table, run)
+}
+
+test "on a real route, each trip is its plainly fitted value, rounded" (
+  stops: RealStops,
+  crowd: Crowd,
+  seed: u16,
+) {
+  run = real_run(stops, crowd, seed)
+  var table = rough_survey(stops, seed)
+  plain = plain_fit(table, run, 1000)
+  fit = estimate(run.boardings, run.alightings, u32.max_value(), edit table, 1000)
+  expect_meets_counts(table, run)
+
+  // README.md promises this even of a fit that didn't converge, while its gap is below a rider.
+  if fit.gap < 1.0 {
+    expect every at, riders in table { (riders - plain[at]).abs() < 1.0 + 1e-6 }
+  }
+}
+
+// This needs no model, since undoing such a bias is what proportional fitting is for.
+test "a survey that favors some stops still gives back a real route's true trips" (
+  stops: RealStops,
+  crowd: Crowd,
+  seed: u16,
+) {
+  run = real_run(stops, crowd, seed)
+  var rng = random.new(seed)
+  bias_on = List.filled_by(stops, _ => 0.1 + rng.float())
+  bias_off = List.filled_by(stops, _ => 0.1 + rng.float())
+  survey =
+    List.filled_by(stops * stops, at => run.trips[at] * bias_on[at / stops] * bias_off[at % stops])
+  expect estimated(run, survey) == run.trips
+}
+
+test "riders go from one end of a long route to the other" {
+  // Two riders make every possible trip.
+  stops = each(12, 25, 40)
+  boardings = List.filled_by(stops, stop => 2 * (stops - 1 - stop))
+  alightings = List.filled_by(stops, stop => 2 * stop)
+  var table = List.filled(stops * stops, 1.0)
+  expect estimate(boardings, alightings, 800, edit table).is_converged
+  expect every at, riders in table {
+    riders == if at / stops < at % stops { 2.0 } else { 0.0 }
+  }
+}
+
+test "a long chain of surveyed trips that the counts contradict can outweigh a zero" {
+  // The survey saw only trips of one and two stops. The counts can be met by those alone, but only
+  // with odds between them that are 100 times the survey's, at each of 20 stops.
+  var parties = List<Party>(), survey = List.filled(400, 0.0)
+  for from in 0..19 {
+    parties.push(Party { one_end: u8(from), other_end: u8(from + 1), riders: 3 })
+    survey[from * 20 + from + 1] = 100.0
+    if from == 18 { continue }
+    parties.push(Party { one_end: u8(from), other_end: u8(from + 2), riders: 3 })
+    survey[from * 20 + from + 2] = 1.0
+  }
+
+  expect any at, riders in estimated(run_of(20, parties), survey) {
+    survey[at] == 0.0 and riders > 0.0
+  }
 }

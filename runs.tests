@@ -30,8 +30,32 @@ pub fn run_of(stops: Size, parties: [Party]) -> Run {
   run
 }
 
+// The length of a real minibus route.
+pub type RealStops = Int where 12 <= it <= 40
+
+// From a quiet run, on which the bus often empties, to the totals of many busy ones.
+pub table Crowd | parties_per_stop: Int {
+  quiet         | 1
+  busy          | 4
+  totals        | 200
+}
+
+// Generated lists of parties are too short to fill a real route, so these come from a seed. On half
+// of the routes, they may ride from one end to the other.
+pub fn real_run(stops: RealStops, crowd: Crowd, seed: u16) -> Run {
+  var rng = random.new(seed), parties = List<Party>()
+  reach = if rng.chance(0.5) { stops } else { rng.between(2, stops) }
+  for _ in 0..stops * crowd.parties_per_stop {
+    (from, to) = (rng.below(stops), rng.below(stops))
+    if (to - from).abs() > reach { continue }
+    parties.push(Party { one_end: u8(from), other_end: u8(to), riders: rng.between(1, 2) })
+  }
+
+  run_of(stops, parties)
+}
+
 // A survey that has nothing to do with any run. About one weight in three is zero.
-pub fn rough_survey(stops: Size, seed: u8) -> List<F64> {
+pub fn rough_survey(stops: Size, seed: u16) -> List<F64> {
   var rng = random.new(seed)
   List.filled_by(stops * stops, _ => if rng.below(3) == 0 { 0.0 } else { F64(1 + rng.below(40)) })
 }
