@@ -1,5 +1,5 @@
 import random
-import ./model { plain_fit }
+import ./model { can_improve, plain_fit }
 import ./runs { Crowd, Party, RealStops, Run, Stops, real_run, rough_survey, run_of, table_of }
 
 test "counts are accepted, or refused with a reason" {
@@ -159,6 +159,39 @@ test "on a real route, each trip is its plainly fitted value, rounded" (
   if fit.gap < 1.0 {
     expect every at, riders in table { (riders - plain[at]).abs() < 1.0 + 1e-6 }
   }
+}
+
+test "on a real route, no other rounding has fewer riders on unseen trips, or else less error" (
+  stops: RealStops,
+  crowd: Crowd,
+  seed: u16,
+) {
+  run = real_run(stops, crowd, seed)
+  var rng = random.new(seed)
+
+  // The more zeros there are, the more unseen trips the counts force.
+  zeros = each(0.0, 0.5, 0.9)
+  survey = List.filled_by(stops * stops, _ => if rng.chance(zeros) { 0.0 } else { rng.float() })
+  var table = copy survey, fitted = copy survey
+  fit = estimate(run.boardings, run.alightings, u32.max_value(), edit table, 1000)
+  _ = fitting.fit(edit fitted, run.boardings, run.alightings, 1000)
+  if fit.gap < 1.0 {
+    expect every at, riders in table { riders == fitted[at].floor() or riders == fitted[at].ceil() }
+    expect not can_improve(table, fitted, survey.map(weight => weight == 0.0), stops)
+  }
+}
+
+test "a tie goes against the trip that was never seen, however light the other is" {
+  // Both weights count as 1e-12, so each of the four trips is fitted with half a rider.
+  (first, second) = each((0.0, 1e-300), (1e-300, 0.0))
+  var table = table_of(4, [(0, 2, 1.0), (0, 3, first), (1, 2, 1.0), (1, 3, second)])
+  _ = estimate([1, 1, 0, 0], [0, 0, 1, 1], 2, edit table)
+  expect table
+    == if first == 0.0 {
+      table_of(4, [(0, 2, 1.0), (1, 3, 1.0)])
+    } else {
+      table_of(4, [(0, 3, 1.0), (1, 2, 1.0)])
+    }
 }
 
 // This needs no model, since undoing such a bias is what proportional fitting is for.

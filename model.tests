@@ -1,5 +1,5 @@
-// A slow, plain fit for the other tests to compare with. It's written from SPEC.md and NOTES.md,
-// and must share no code with the library.
+// A slow, plain fit and a judge of roundings, for the other tests. They're written from SPEC.md,
+// NOTES.md and README.md, and must share no code with the library.
 
 import ./runs { Run }
 
@@ -69,4 +69,37 @@ fn total_of(table: [F64], first: Int, step: Int, cells: Int) -> F64 {
   var total = 0.0
   for i in 0..cells { total += table[first + i * step] }
   total
+}
+
+// Rounding a trip the other way, which takes a rider from one stop's count to another's.
+data Move { start: Int, end: Int, cost: F64 }
+
+// Whether another rounding with the same counts has fewer riders on unseen trips, or as many and
+// less error. Any other differs by cycles that round trips up and down in turn, so this looks for a
+// cycle that costs less than nothing, by Bellman and Ford's method.
+pub fn can_improve(whole: [F64], fitted: [F64], is_unseen: [Bool], stops: Size) -> Bool {
+  var moves = List<Move>()
+  for at, riders in whole {
+    if riders == fitted[at] { continue }
+    other = if riders < fitted[at] { riders + 1.0 } else { riders - 1.0 }
+    error = (other - fitted[at]).abs() - (riders - fitted[at]).abs()
+
+    // No cycle's error is as much as 1,000. README.md allows 0.00002 for each trip that differs.
+    cost = error + 0.00002 + if is_unseen[at] { 1000.0 * (other - riders) } else { 0.0 }
+    (row, column) = (at / stops, stops + at % stops)
+    (start, end) = if other > riders { (row, column) } else { (column, row) }
+    moves.push(Move { start, end, cost })
+  }
+
+  var cheapest = List.filled(2 * stops, 0.0)
+  for _ in 0..=2 * stops {
+    before = copy cheapest
+    for move in moves {
+      cheapest[move.end] = min(cheapest[move.end], cheapest[move.start] + move.cost)
+    }
+
+    if cheapest == before { return false }
+  }
+
+  true
 }

@@ -1,4 +1,5 @@
 import ./fitting
+import ./model { can_improve }
 import ./runs { Party, Run, rough_survey, run_of, table_of }
 
 // Three stops send one rider each to three later ones. In each row, every share is below a half.
@@ -30,6 +31,30 @@ test "a trip that the survey never saw is passed over" {
   expect round_shares(is_unseen) == [[1, 0, 0], [0, 0, 1], [0, 1, 0]]
 }
 
+test "a share that's larger only in its fifth decimal place is the one rounded up" {
+  share = each(0.49998, 0.50002)
+  table = table_of(4, [(0, 2, share), (0, 3, 1.0 - share), (1, 2, 1.0 - share), (1, 3, share)])
+  exits = round(table, List.filled(16, false), [1, 1, 0, 0], [0, 0, 1, 1])
+  expect exits[2] == if share > 0.5 { [1, 0] } else { [0, 1] }
+}
+
+test "one rider is kept off an unseen trip, even if every other rider has to move" {
+  // Each stop in the first half sends 0.999 riders to its partner in the second half, and 0.001 to
+  // the next one's partner. So there are only two roundings.
+  half = each(2, 20, 100)
+  stops = 2 * half
+  var table = List.filled(stops * stops, 0.0), is_unseen = List.filled(stops * stops, false)
+  for from in 0..half {
+    table[from * stops + half + from] = 0.999
+    table[from * stops + half + (from + 1) % half] = 0.001
+  }
+
+  is_unseen[half] = true
+  (ones, zeros) = (List.filled(half, 1), List.filled(half, 0))
+  exits = round(table, is_unseen, ones + zeros, zeros + ones)
+  expect every from in 0..half { exits[half + (from + 1) % half][from] == 1 }
+}
+
 // Lower is better, and the riders on unseen trips count first.
 fn score(whole: [F64], fitted: [F64], is_unseen: [Bool]) -> (Int, F64) {
   var unseen = 0, error = 0.0
@@ -51,9 +76,9 @@ fn meets(whole: [F64], run: Run) -> Bool {
   on == run.boardings.map(count => F64(count)) and off == run.alightings.map(count => F64(count))
 }
 
-// Tries every way of rounding each trip up or down.
-fn best_score(fitted: [F64], is_unseen: [Bool], run: Run) -> (Int, F64)? {
-  var open = List<Int>(), best: (Int, F64)? = none
+// Tries every way of rounding each trip up or down, and keeps those that meet the counts.
+fn roundings(fitted: [F64], run: Run) -> List<List<F64>> {
+  var open = List<Int>(), found = List<List<F64>>()
   for at, riders in fitted {
     if riders != riders.floor() { open.push(at) }
   }
@@ -61,7 +86,15 @@ fn best_score(fitted: [F64], is_unseen: [Bool], run: Run) -> (Int, F64)? {
   for choice in 0..1 << open.size {
     var whole = fitted.map(riders => riders.floor())
     for bit, at in open { whole[at] += F64((choice >> bit) & 1) }
-    if not meets(whole, run) { continue }
+    if meets(whole, run) { found.push(whole) }
+  }
+
+  found
+}
+
+fn best_score(fitted: [F64], is_unseen: [Bool], run: Run) -> (Int, F64)? {
+  var best: (Int, F64)? = none
+  for whole in roundings(fitted, run) {
     found = score(whole, fitted, is_unseen)
     if best is not some((unseen, error))
         or found.0 < unseen
@@ -87,4 +120,25 @@ test "no other rounding that meets the counts is better" (parties: List<Party>, 
   (unseen, error) = score(whole, fitted, is_unseen)
   best = best_score(fitted, is_unseen, run) else panic("the rounding above is one")
   expect unseen == best.0 and error <= best.1 + 0.001
+}
+
+// Longer routes have too many roundings to try, so their tests rely on `can_improve`.
+test "the judge of roundings agrees with a search of them all" (seed: u16) {
+  run = run_of(5, List.filled_by(25, at => Party {
+    one_end: u8(at / 5),
+    other_end: u8(at % 5),
+    riders: 1,
+  }))
+
+  var fitted = rough_survey(5, seed)
+  is_unseen = fitted.map(weight => weight == 0.0)
+  _ = fitting.fit(edit fitted, run.boardings, run.alightings, 100_000)
+
+  best = best_score(fitted, is_unseen, run) else panic("a fitted table has a rounding")
+  for whole in roundings(fitted, run) {
+    (unseen, error) = score(whole, fitted, is_unseen)
+    is_faulted = can_improve(whole, fitted, is_unseen, 5)
+    if (unseen, error) == best { expect not is_faulted }
+    if unseen > best.0 or error > best.1 + 10.0 * 0.00002 { expect is_faulted }
+  }
 }
