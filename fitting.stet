@@ -57,6 +57,20 @@ pub fn fit(edit table: [F64], boardings: [Int], alightings: [Int], max_passes: P
   }
 }
 
+// The table that `fit` leaves. Claims need this, since they can't make a call that edits.
+pub fn fitted_table(
+  survey: [F64],
+  boardings: [Int],
+  alightings: [Int],
+  max_passes: PassLimit,
+) -> List<F64> {
+  require boardings.size == alightings.size, survey.size == boardings.size * boardings.size
+
+  var table = copy survey
+  _ = fit(edit table, boardings, alightings, max_passes)
+  table
+}
+
 // Zeroes each trip that the counts rule out, and gives the others a weight above 0 and up to 1.
 // Scaling alone would only creep toward the zeros, and huge weights would overflow its totals.
 fn seed(edit table: [F64], boardings: [Int], alightings: [Int]) {

@@ -42,6 +42,11 @@ export fn estimate(
     == (counts.are_possible(boardings, alightings, seats) and tables.is_survey(old table, stops))
   claim if succeeds { tables.explains(table, boardings, alightings) }
   claim if succeeds { result.is_honest(max_passes) }
+  claim if succeeds and result.is_converged {
+    fitted = fitting.fitted_table(old table, boardings, alightings, max_passes)
+    tables.is_rounding_of(table, fitted, stops)
+  }
+
   claim if fails { identical(table, old table) }
   claim (fails :wrong_size) == (alightings.size != stops or table.size != stops * stops)
   claim if fails :impossible_counts(fault) { fault.is_first(boardings, alightings, seats) }
@@ -56,6 +61,10 @@ export fn estimate(
   fit = fitting.fit(edit table, boardings, alightings, max_passes)
   proposal = rounding.round(table, is_unseen, boardings, alightings)
   exits = settling.settle(proposal, boardings, alightings, seats)
+
+  // Otherwise `settle` would cover up a bad rounding, and the caller would never know.
+  if fit.is_converged and exits != proposal { panic("a converged fit rounds to meet the counts") }
+
   tables.write(edit table, exits)
   proof tables.counts_carry_over(table, exits, boardings, alightings)
   fit

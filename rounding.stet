@@ -14,6 +14,11 @@ const unseen_cost: u32 = 1 << 31
 // A trip that could be rounded up, and what that would cost.
 type Candidate { from: Size, to: Size, cost: u32 }
 
+// Whether the riders are the fitted value, rounded up or down.
+pub spec fn is_rounded(riders: Int, fitted: F64) -> Bool {
+  0 <= riders <= 1 << 32 and F64(riders - 1) < fitted < F64(riders + 1)
+}
+
 // Returns the rounding that's nearest to the table among those that meet the counts, in the form
 // that `settle` takes. There's always one if the fit's gap is below one rider. Otherwise the result
 // may miss the counts.
@@ -27,13 +32,26 @@ pub fn round(
   require table.size == boardings.size * boardings.size, is_unseen.size == table.size
 
   claim result.size == boardings.size and is_triangular(result)
+  claim every to, column in result {
+    every from, riders in column { is_rounded(riders, table[from * boardings.size + to]) }
+  }
 
   stops = boardings.size
   var rounded = List.filled(table.size, 0), candidates = List<Candidate>()
   var spare_on = boardings.map(count => count_of(count))
   var spare_off = alightings.map(count => count_of(count))
   for from in 0..stops {
+    invariant rounded.size == table.size and rounds_rows(rounded, table, stops, from)
+    invariant every candidate in candidates { candidate.can_round_up(table, stops) }
+
     for to in from + 1..stops {
+      invariant rounded.size == table.size and rounds_rows(rounded, table, stops, from)
+      invariant every done in from + 1..to {
+        is_rounded(rounded[from * stops + done], table[from * stops + done])
+      }
+
+      invariant every candidate in candidates { candidate.can_round_up(table, stops) }
+
       at = from * stops + to
       riders = whole_part(table[at])
       rounded[at] = riders
@@ -49,13 +67,31 @@ pub fn round(
     }
   }
 
-  prove every candidate in candidates { candidate.from < stops and candidate.to < stops }
   for candidate in cheapest_choice(candidates, spare_on, spare_off) {
+    invariant rounded.size == table.size and rounds_rows(rounded, table, stops, stops)
+
+    prove candidate.can_round_up(table, stops)
     at = candidate.from * stops + candidate.to
     rounded[at] = Int(whole_part(table[at])) + 1
   }
 
   List.filled_by(stops, to => List.filled_by(to, from => rounded[from * stops + to]))
+}
+
+// Whether every forward trip from the first few stops has been rounded.
+spec fn rounds_rows(rounded: [Int], table: [F64], stops: Int, rows: Int) -> Bool {
+  rounded.size == table.size == stops * stops and rows <= stops and every from in 0..rows {
+    every to in from + 1..stops {
+      is_rounded(rounded[from * stops + to], table[from * stops + to])
+    }
+  }
+}
+
+spec fn Candidate.can_round_up(self, table: [F64], stops: Int) -> Bool {
+  @from < @to < stops
+    and table.size == stops * stops
+    and table[@from * stops + @to].to_int(0, u32.max_value()) is some(whole)
+    and is_rounded(whole + 1, table[@from * stops + @to])
 }
 
 fn count_of(count: Int) -> u32 {

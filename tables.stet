@@ -1,6 +1,7 @@
 // The caller's table, which holds the survey on the way in and whole riders on the way out.
 // The trip from one stop to another is at `from * stops + to`.
 
+import ./rounding { is_rounded }
 import ./settling { meets_counts, riders_from }
 
 pub data Trip { from: Size, to: Size }
@@ -80,6 +81,15 @@ pub spec fn explains(table: [F64], boardings: [Int], alightings: [Int]) -> Bool 
     and is_forward_only(table, boardings.size)
     and rows_add_up(table, boardings)
     and columns_add_up(table, alightings)
+}
+
+// Whether each forward trip has its fitted number of riders, rounded up or down.
+pub spec fn is_rounding_of(table: [F64], fitted: [F64], stops: Int) -> Bool {
+  fitted.size == stops * stops and every to in 0..stops {
+    every from in 0..to {
+      is_rounded(riders(table, stops, from, to), fitted[from * stops + to])
+    }
+  }
 }
 
 // Overwrites the table with the riders in `exits`.
