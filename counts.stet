@@ -31,6 +31,20 @@ pub spec fn are_possible(boardings: [Int], alightings: [Int], seats: Int) -> Boo
     and every stop in 0..boardings.size { reason_at(boardings, alightings, seats, stop) is none }
 }
 
+// Whether anyone is still aboard once a stop's riders have got off.
+pub spec fn has_riders_staying(boardings: [Int], alightings: [Int], stop: Int) -> Bool {
+  0 <= stop < boardings.size == alightings.size
+    and load_before(boardings, alightings, stop) != alightings[stop]
+}
+
+// Whether the counts leave room for a rider on this trip.
+pub spec fn could_ride(boardings: [Int], alightings: [Int], from: Int, to: Int) -> Bool {
+  0 <= from < to < boardings.size == alightings.size
+    and boardings[from] > 0
+    and alightings[to] > 0
+    and every stop in from + 1..to { has_riders_staying(boardings, alightings, stop) }
+}
+
 pub spec fn Fault.is_first(self, boardings: [Int], alightings: [Int], seats: Int) -> Bool {
   @stop < boardings.size == alightings.size
     and reason_at(boardings, alightings, seats, @stop) == @reason

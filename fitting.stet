@@ -3,6 +3,9 @@
 // A table has a row for each boarding stop and a column for each alighting stop, so the trip from
 // one stop to another is at `from * stops + to`.
 
+import ./counts { could_ride, has_riders_staying, load_before }
+import ./tables { is_allowed_weight, is_survey }
+
 // The fit ends once its rows miss their counts by this many riders, all together. Any gap below
 // one rider is enough for some rounding of the table to match the counts.
 const tolerance = 0.01
@@ -32,6 +35,8 @@ pub spec fn Fit.is_honest(self, max_passes: Int) -> Bool {
 // weights of forward trips finite and not negative.
 pub fn fit(edit table: [F64], boardings: [Int], alightings: [Int], max_passes: PassLimit) -> Fit {
   require boardings.size == alightings.size, table.size == boardings.size * boardings.size
+
+  proved require is_survey(table, boardings.size)
 
   claim terminates
   claim result.is_honest(max_passes)
@@ -66,6 +71,8 @@ pub fn fitted_table(
 ) -> List<F64> {
   require boardings.size == alightings.size, survey.size == boardings.size * boardings.size
 
+  proved require is_survey(survey, boardings.size)
+
   var table = copy survey
   _ = fit(edit table, boardings, alightings, max_passes)
   table
@@ -76,26 +83,60 @@ pub fn fitted_table(
 fn seed(edit table: [F64], boardings: [Int], alightings: [Int]) {
   require boardings.size == alightings.size, table.size == boardings.size * boardings.size
 
+  proved require is_survey(table, boardings.size)
+
+  claim seeds_rows(table, boardings, alightings, boardings.size)
+
   stops = boardings.size
   empties = empties_at(boardings, alightings)
   for from in 0..stops {
+    invariant seeds_rows(table, boardings, alightings, from)
+    invariant every at in from * stops..table.size { identical(table[at], (old table)[at]) }
+
     // Nobody rides past a stop where the bus empties.
     var last = from + 1
-    while last < stops and not empties[last] { last += 1 }
+    while last < stops and not empties[last] {
+      invariant every stop in from + 1..last { has_riders_staying(boardings, alightings, stop) }
+
+      last += 1
+    }
 
     is_open =
       List.filled_by(stops, to => boardings[from] > 0 and from < to <= last and alightings[to] > 0)
-    edit row = table[from * stops..from * stops + stops]
+    prove every to in 0..stops { is_open[to] == could_ride(boardings, alightings, from, to) }
+    seed_row(edit table[from * stops..from * stops + stops], is_open)
+  }
+}
 
-    var heaviest = 0.0
-    for to, weight in row {
-      if is_open[to] { heaviest = max(heaviest, weight) }
+// Whether the first few stops' trips have some weight exactly where the counts allow a rider.
+spec fn seeds_rows(table: [F64], boardings: [Int], alightings: [Int], rows: Int) -> Bool {
+  stops = boardings.size
+  table.size == stops * stops and rows <= stops and every from in 0..rows {
+    every to in 0..stops {
+      (table[from * stops + to] > 0.0) == could_ride(boardings, alightings, from, to)
     }
+  }
+}
 
-    for to in 0..stops {
-      share = if heaviest > 0.0 { row[to] / heaviest } else { 1.0 }
-      row[to] = if is_open[to] { max(share, least_weight) } else { 0.0 }
-    }
+fn seed_row(edit row: [F64], is_open: [Bool]) {
+  require row.size == is_open.size
+
+  proved require every to, weight in row {
+    if is_open[to] { is_allowed_weight(weight) }
+  }
+
+  claim every to, weight in row { (weight > 0.0) == is_open[to] }
+
+  var heaviest = 0.0
+  for to, weight in row {
+    if is_open[to] { heaviest = max(heaviest, weight) }
+  }
+
+  for to in 0..row.size {
+    invariant every done in 0..to { (row[done] > 0.0) == is_open[done] }
+
+    share = if heaviest > 0.0 { row[to] / heaviest } else { 1.0 }
+    row[to] = if is_open[to] { max(share, least_weight) } else { 0.0 }
   }
 }
 
@@ -104,9 +145,17 @@ fn empties_at(boardings: [Int], alightings: [Int]) -> List<Bool> {
   require boardings.size == alightings.size
 
   claim result.size == boardings.size
+  claim every stop, is_empty in result {
+    is_empty != has_riders_staying(boardings, alightings, stop)
+  }
 
   var empties = List<Bool>(), load: i128 = 0
   for stop, on in boardings {
+    invariant empties.size == stop and load == load_before(boardings, alightings, stop)
+    invariant every at, is_empty in empties {
+      is_empty != has_riders_staying(boardings, alightings, at)
+    }
+
     load -= alightings[stop]
     empties.push(load == 0)
     load += on

@@ -1,7 +1,7 @@
 // This file is only here for its proofs. They check the rules for counts against what a table says
 // about the riders themselves, so a slip in those rules can't go unnoticed.
 
-import ./counts { are_possible, reason_at }
+import ./counts { are_possible, could_ride, has_riders_staying, reason_at }
 import ./fitting
 import ./minibus
 import ./tables { explains, riders }
@@ -42,6 +42,66 @@ pub proof fn real_runs_are_possible(table: [F64], boardings: [Int], alightings: 
     riding_from_counts(table, boardings, alightings, stop + 1, stop + 1)
     riding_bounds(table, stops, stop, stop + 1)
   }
+}
+
+// The fit never rules out a trip that somebody really made, however long it is.
+pub proof fn real_trips_stay_open(
+  table: [F64],
+  boardings: [Int],
+  alightings: [Int],
+  from: Int,
+  to: Int,
+) {
+  require explains(table, boardings, alightings)
+  require 0 <= from < boardings.size, 0 <= to < boardings.size
+  require riders(table, boardings.size, from, to) > 0
+
+  claim could_ride(boardings, alightings, from, to)
+
+  stops = boardings.size
+  row_includes(table, stops, from, 0, stops, to)
+  column_includes(table, stops, to, stops, from)
+  prove every stop in from + 1..to { has_riders_staying(boardings, alightings, stop) } by {
+    riding_from_counts(table, boardings, alightings, stop, stop + 1)
+    riding_includes(table, stops, stop, stop + 1, from, to)
+  }
+}
+
+proof fn riding_includes(
+  table: [F64],
+  stops: Int,
+  on_before: Int,
+  off_from: Int,
+  from: Int,
+  to: Int,
+) {
+  require tables.is_whole(table, stops), 0 <= from < on_before <= stops, 0 <= off_from <= to < stops
+
+  claim riding(table, stops, on_before, off_from) >= riders(table, stops, from, to)
+
+  riding_bounds(table, stops, on_before - 1, off_from)
+  row_includes(table, stops, on_before - 1, off_from, stops, to)
+  if from < on_before - 1 {
+    riding_includes(table, stops, on_before - 1, off_from, from, to)
+  }
+}
+
+proof fn row_includes(table: [F64], stops: Int, from: Int, start: Int, end: Int, one: Int) {
+  require tables.is_whole(table, stops), 0 <= from < stops, 0 <= start <= end <= stops
+
+  claim range_list(start, end).sum(to => riders(table, stops, from, to))
+    >= if start <= one < end { riders(table, stops, from, one) } else { 0 }
+
+  if end > start { row_includes(table, stops, from, start, end - 1, one) }
+}
+
+proof fn column_includes(table: [F64], stops: Int, to: Int, end: Int, one: Int) {
+  require tables.is_whole(table, stops), 0 <= to < stops, 0 <= end <= stops
+
+  claim range_list(0, end).sum(from => riders(table, stops, from, to))
+    >= if 0 <= one < end { riders(table, stops, one, to) } else { 0 }
+
+  if end > 0 { column_includes(table, stops, to, end - 1, one) }
 }
 
 proof fn possible_counts_fit(table: [F64], boardings: [Int], alightings: [Int], seats: u32) {
