@@ -181,6 +181,27 @@ test "on a real route, no other rounding has fewer riders on unseen trips, or el
   }
 }
 
+test "a rider is kept off an unseen trip, even at the price of more than two riders of error" {
+  // Scaling a column changes no fit, so the fit has these numbers without `tiny`. That includes 0.8
+  // riders from stop 0 to stop 3, where the zero counts as 8.15e-12.
+  tiny = 8.15e-12 / 0.8
+  var table = table_of(6, [
+    (0, 3, 0.0),
+    (0, 4, 8.15),
+    (0, 5, 8.05),
+    (1, 3, 1.15 * tiny),
+    (1, 4, 1.8),
+    (1, 5, 1.05),
+    (2, 3, 1.05 * tiny),
+    (2, 4, 1.05),
+    (2, 5, 1.9),
+  ])
+  _ = estimate([17, 4, 4, 0, 0, 0], [0, 0, 0, 3, 11, 11], 25, edit table)
+  expect table[3..6] == [0.0, 9.0, 8.0]
+  expect table[9..12] == [2.0, 1.0, 1.0]
+  expect table[15..18] == [1.0, 1.0, 2.0]
+}
+
 test "a tie goes against the trip that was never seen, however light the other is" {
   // Both weights count as 1e-12, so each of the four trips is fitted with half a rider.
   (first, second) = each((0.0, 1e-300), (1e-300, 0.0))
