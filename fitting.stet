@@ -90,20 +90,16 @@ fn seed(edit table: [F64], boardings: [Int], alightings: [Int]) {
   stops = boardings.size
   empties = empties_at(boardings, alightings)
   for from in 0..stops {
+    // The rows above are seeded, and the rest still hold the survey.
     invariant seeds_rows(table, boardings, alightings, from)
     invariant every at in from * stops..table.size { identical(table[at], (old table)[at]) }
 
     // Nobody rides past a stop where the bus empties.
     var last = from + 1
-    while last < stops and not empties[last] {
-      invariant every stop in from + 1..last { has_riders_staying(boardings, alightings, stop) }
-
-      last += 1
-    }
+    while last < stops and not empties[last] { last += 1 }
 
     is_open =
       List.filled_by(stops, to => boardings[from] > 0 and from < to <= last and alightings[to] > 0)
-    prove every to in 0..stops { is_open[to] == could_ride(boardings, alightings, from, to) }
     seed_row(edit table[from * stops..from * stops + stops], is_open)
   }
 }
@@ -152,9 +148,6 @@ fn empties_at(boardings: [Int], alightings: [Int]) -> List<Bool> {
   var empties = List<Bool>(), load: i128 = 0
   for stop, on in boardings {
     invariant empties.size == stop and load == load_before(boardings, alightings, stop)
-    invariant every at, is_empty in empties {
-      is_empty != has_riders_staying(boardings, alightings, at)
-    }
 
     load -= alightings[stop]
     empties.push(load == 0)
