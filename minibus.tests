@@ -258,3 +258,19 @@ test "a long chain of surveyed trips that the counts contradict can outweigh a z
     survey[at] == 0.0 and riders > 0.0
   }
 }
+
+test "no check at run time fails on a real route with extreme weights and counts" (
+  stops: RealStops,
+  crowd: Crowd,
+  seed: u16,
+) {
+  var run = real_run(stops, crowd, seed), rng = random.new(seed)
+  scale = each(1, u32.max_value() / max(run.boardings.sum(), 1))
+  run.boardings = run.boardings.map(count => count * scale)
+  run.alightings = run.alightings.map(count => count * scale)
+
+  digits = each(1, 12, 308)
+  var table = List.filled_by(stops * stops, _ => F64(10).pow(F64(rng.between(-digits, digits))))
+  _ = estimate(run.boardings, run.alightings, u32.max_value(), edit table, 1000)
+  expect_meets_counts(table, run)
+}
