@@ -274,3 +274,17 @@ test "no check at run time fails on a real route with extreme weights and counts
   _ = estimate(run.boardings, run.alightings, u32.max_value(), edit table, 1000)
   expect_meets_counts(table, run)
 }
+
+test "a survey that falls off with distance is followed on the longest trips too" {
+  // Each stop further makes a trip e times less likely. That's the same for everyone aboard, so the
+  // riders from stops 0 and 20 share stops 30 and 39 evenly.
+  run = run_of(40, [
+    Party { one_end: 0, other_end: 1, riders: 1 },
+    Party { one_end: 0, other_end: 30, riders: 4 },
+    Party { one_end: 0, other_end: 39, riders: 4 },
+    Party { one_end: 20, other_end: 30, riders: 4 },
+    Party { one_end: 20, other_end: 39, riders: 4 },
+  ])
+  table = estimated(run, List.filled_by(1600, at => F64(at / 40 - at % 40).exp()))
+  expect [table[30], table[39], table[20 * 40 + 30], table[20 * 40 + 39]] == [4.0, 4.0, 4.0, 4.0]
+}
