@@ -288,3 +288,27 @@ test "a survey that falls off with distance is followed on the longest trips too
   table = estimated(run, List.filled_by(1600, at => F64(at / 40 - at % 40).exp()))
   expect [table[30], table[39], table[20 * 40 + 30], table[20 * 40 + 39]] == [4.0, 4.0, 4.0, 4.0]
 }
+
+// Scaling undoes a bias for a stop, however large. This needs no model, and so shares no floor or
+// other limit with the fit.
+test "a survey that saw every trip gives them back, however much it favors some stops" (
+  stops: RealStops,
+  crowd: Crowd,
+  seed: u16,
+) {
+  var run = real_run(stops, crowd, seed), rng = random.new(seed)
+  for from in 0..stops {
+    for to in from + 1..stops {
+      run.boardings[from] += 1
+      run.alightings[to] += 1
+      run.trips[from * stops + to] += 1.0
+    }
+  }
+
+  digits = each(3, 10, 90)
+  bias_on = List.filled_by(stops, _ => F64(10).pow(F64(rng.between(-digits, digits))))
+  bias_off = List.filled_by(stops, _ => F64(10).pow(F64(rng.between(-digits, digits))))
+  survey =
+    List.filled_by(stops * stops, at => run.trips[at] * bias_on[at / stops] * bias_off[at % stops])
+  expect estimated(run, survey) == run.trips
+}
