@@ -26,7 +26,8 @@
 - If one stop has several faults, the first of these is reported: a negative count, a negative
   load, an overfull bus, riders left aboard.
 - A route with no stops, or with no riders, is possible.
-- A weight of zero, or any below 10^-12 of the heaviest possible trip from its stop, counts as that
-  much. A stop whose weights are all zero is treated as if they were equal.
+- A trip's weight is taken as a share of the heaviest possible trip from its stop. A zero counts as
+  a share of 10^-12, or as the survey's lightest share if that's less. No share counts as less than
+  10^-200. A stop whose weights are all zero is treated as if they were equal.
 - If several inputs are bad, sizes are reported first, then counts, then weights.
 - The same inputs always give the same table. A tie in rounding may go to either trip.

@@ -10,9 +10,12 @@ import ./tables { is_allowed_weight, is_survey }
 // one rider is enough for some rounding of the table to match the counts.
 const tolerance = 0.01
 
-// The least that a trip weighs, as a share of the heaviest trip from the same stop. Scaling can't
-// lift a true zero, so a rough survey could otherwise make possible counts unreachable.
-const least_weight = 1e-12
+// The most that an unseen trip weighs, as a share of the heaviest trip from the same stop. Scaling
+// can't lift a true zero, so a rough survey could otherwise make possible counts unreachable.
+const unseen_share = 1e-12
+
+// The least share that any trip has, which keeps the scaling well within the range of a float.
+const least_share = 1e-200
 
 pub type PassLimit = u32 where it >= 1
 
@@ -88,19 +91,14 @@ fn seed(edit table: [F64], boardings: [Int], alightings: [Int]) {
   claim seeds_rows(table, boardings, alightings, boardings.size)
 
   stops = boardings.size
-  empties = empties_at(boardings, alightings)
+  is_open = open_trips(boardings, alightings)
+  floor = floor_for(table, is_open)
   for from in 0..stops {
     // The rows above are seeded, and the rest still hold the survey.
     invariant seeds_rows(table, boardings, alightings, from)
     invariant every at in from * stops..table.size { identical(table[at], (old table)[at]) }
 
-    // Nobody rides past a stop where the bus empties.
-    var last = from + 1
-    while last < stops and not empties[last] { last += 1 }
-
-    is_open =
-      List.filled_by(stops, to => boardings[from] > 0 and from < to <= last and alightings[to] > 0)
-    seed_row(edit table[from * stops..from * stops + stops], is_open)
+    seed_row(edit table[from * stops..from * stops + stops], is_open[from], floor)
   }
 }
 
@@ -114,26 +112,85 @@ spec fn seeds_rows(table: [F64], boardings: [Int], alightings: [Int], rows: Int)
   }
 }
 
-fn seed_row(edit row: [F64], is_open: [Bool]) {
+fn seed_row(edit row: [F64], is_open: [Bool], floor: F64) {
   require row.size == is_open.size
 
+  proved require floor > 0.0
   proved require every to, weight in row {
     if is_open[to] { is_allowed_weight(weight) }
   }
 
   claim every to, weight in row { (weight > 0.0) == is_open[to] }
 
+  heaviest = heaviest_of(row, is_open)
+  for to in 0..row.size {
+    invariant every done in 0..to { (row[done] > 0.0) == is_open[done] }
+
+    share = if heaviest > 0.0 { row[to] / heaviest } else { 1.0 }
+    row[to] = if is_open[to] { max(share, floor) } else { 0.0 }
+  }
+}
+
+// The share that an unseen trip gets. It's no more than any seen trip's, since lifting those too
+// would change the survey's odds.
+fn floor_for(table: [F64], is_open: [List<Bool>]) -> F64 {
+  require table.size == is_open.size * is_open.size
+
+  proved require every from, ends in is_open {
+    ends.size == is_open.size and every to in 0..ends.size {
+      if ends[to] { is_allowed_weight(table[from * is_open.size + to]) }
+    }
+  }
+
+  claim result > 0.0
+
+  stops = is_open.size
+  var floor = unseen_share
+  for from in 0..stops {
+    row = table[from * stops..from * stops + stops]
+    heaviest = heaviest_of(row, is_open[from])
+    for to, weight in row {
+      if is_open[from][to] and weight > 0.0 { floor = min(floor, weight / heaviest) }
+    }
+  }
+
+  max(floor, least_share)
+}
+
+fn heaviest_of(row: [F64], is_open: [Bool]) -> F64 {
+  require row.size == is_open.size
+
   var heaviest = 0.0
   for to, weight in row {
     if is_open[to] { heaviest = max(heaviest, weight) }
   }
 
-  for to in 0..row.size {
-    invariant every done in 0..to { (row[done] > 0.0) == is_open[done] }
+  heaviest
+}
 
-    share = if heaviest > 0.0 { row[to] / heaviest } else { 1.0 }
-    row[to] = if is_open[to] { max(share, least_weight) } else { 0.0 }
+// For each boarding stop and each alighting stop, whether the counts leave room for a rider.
+fn open_trips(boardings: [Int], alightings: [Int]) -> List<List<Bool>> {
+  require boardings.size == alightings.size
+
+  claim result.size == boardings.size and every ends in result { ends.size == boardings.size }
+  claim every from, ends in result {
+    every to, is_open in ends { is_open == could_ride(boardings, alightings, from, to) }
   }
+
+  stops = boardings.size
+  empties = empties_at(boardings, alightings)
+  var trips = List<List<Bool>>()
+  for from in 0..stops {
+    // Nobody rides past a stop where the bus empties.
+    var last = from + 1
+    while last < stops and not empties[last] { last += 1 }
+
+    trips.push(
+      List.filled_by(stops, to => boardings[from] > 0 and from < to <= last and alightings[to] > 0)
+    )
+  }
+
+  trips
 }
 
 // For each stop, whether the bus is empty once its riders have got off.

@@ -19,12 +19,18 @@ test "the fit keeps the survey's odds" {
   expect is_near(fitted(survey, [10, 10, 0, 0], [0, 0, 10, 10]), expected)
 }
 
-test "a weight below a trillionth of its stop's heaviest counts as that much" {
-  // The odds are 9 again, if the trip from stop 0 to stop 3 weighs 5e-12. Nobody gets off at stop
-  // 1, so the trip there isn't the heaviest.
-  light = each(0.0, 1e-300, 4e-12)
-  survey = table_of(4, [(0, 1, 1e6), (0, 2, 5.0), (0, 3, light), (1, 2, 1.0), (1, 3, 9e-12)])
+test "a zero counts as a trillionth of its stop's heaviest, and a seen weight as itself" {
+  // The odds are 9 again, if the trip from stop 0 to stop 3 has a ninth of the other's share. The
+  // least share is 1e-200. Nobody gets off at stop 1, so the trip there isn't the heaviest.
+  (light, other) = each((0.0, 9e-12), (4e-12, 7.2e-12), (5e-100, 9e-100), (1e-300, 9e-200))
+  survey = table_of(4, [(0, 1, 1e6), (0, 2, 5.0), (0, 3, light), (1, 2, 1.0), (1, 3, other)])
   expected = table_of(4, [(0, 2, 7.5), (0, 3, 2.5), (1, 2, 2.5), (1, 3, 7.5)])
+  expect is_near(fitted(survey, [10, 10, 0, 0], [0, 0, 10, 10]), expected)
+}
+
+test "a zero never counts for more than a seen trip, even one from another stop" {
+  survey = table_of(4, [(0, 2, 5.0), (0, 3, 0.0), (1, 2, 1.0), (1, 3, each(1e-13, 1e-100, 1e-300))])
+  expected = table_of(4, [(0, 2, 5.0), (0, 3, 5.0), (1, 2, 5.0), (1, 3, 5.0)])
   expect is_near(fitted(survey, [10, 10, 0, 0], [0, 0, 10, 10]), expected)
 }
 

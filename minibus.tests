@@ -203,7 +203,7 @@ test "a rider is kept off an unseen trip, even at the price of more than two rid
 }
 
 test "a tie goes against the trip that was never seen, however light the other is" {
-  // Both weights count as 1e-12, so each of the four trips is fitted with half a rider.
+  // Both weights count as 1e-200, so each of the four trips is fitted with half a rider.
   (first, second) = each((0.0, 1e-300), (1e-300, 0.0))
   var table = table_of(4, [(0, 2, 1.0), (0, 3, first), (1, 2, 1.0), (1, 3, second)])
   _ = estimate([1, 1, 0, 0], [0, 0, 1, 1], 2, edit table)

@@ -29,19 +29,19 @@ pub fn gap_of(table: [F64], run: Run) -> F64 {
 
 fn starting_weights(survey: [F64], run: Run) -> List<F64> {
   stops = run.stops
-  var table = List.filled(stops * stops, 0.0)
+  var table = List.filled(stops * stops, 0.0), open = List<Int>(), lightest = 1e-12
   for from in 0..stops {
     ends = List.filled_by(stops, to => to).filter(to => could_ride(run, from, to))
     heaviest = ends.map(to => survey[from * stops + to]).max() else 0.0
     for to in ends {
-      table[from * stops + to] = if heaviest == 0.0 {
-        1.0
-      } else {
-        max(survey[from * stops + to], heaviest * 1e-12)
-      }
+      at = from * stops + to
+      table[at] = if heaviest == 0.0 { 1.0 } else { survey[at] / heaviest }
+      if survey[at] > 0.0 { lightest = min(lightest, table[at]) }
+      open.push(at)
     }
   }
 
+  for at in open { table[at] = max(table[at], max(lightest, 1e-200)) }
   table
 }
 
