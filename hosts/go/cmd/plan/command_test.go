@@ -68,3 +68,12 @@ func TestTheCommand(t *testing.T) {
 		}
 	}
 }
+
+func TestASecondRouteIsNotDropped(t *testing.T) {
+	// The second route overfills the bus.
+	got := runCommand(t, slowRoute("900")+"\n"+slowRoute("2001"))
+	want := outcome{stderr: "plan: can't read the route: more input follows it\n", code: 1}
+	if got != want {
+		t.Errorf("got %#v, want %#v", got, want)
+	}
+}
