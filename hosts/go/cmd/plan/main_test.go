@@ -44,3 +44,16 @@ func TestRefusalsUseTheStopsNames(t *testing.T) {
 		}
 	}
 }
+
+func TestOnlyWhiteSpaceMayFollowTheRoute(t *testing.T) {
+	for cut := range saiKung {
+		for _, rest := range []string{saiKung[:cut], saiKung[cut:]} {
+			var output strings.Builder
+			err := plan(strings.NewReader(saiKung+rest), &output, &output)
+			isBlank := strings.TrimSpace(rest) == ""
+			if (err == nil) != isBlank || (output.Len() > 0) != isBlank {
+				t.Fatalf("with %q after the route, got %v and %d bytes", rest, err, output.Len())
+			}
+		}
+	}
+}
