@@ -31,10 +31,8 @@ func main() {
 }
 
 func plan(input io.Reader, output, warnings io.Writer) error {
-	var run route
-	decoder := json.NewDecoder(input)
-	decoder.DisallowUnknownFields()
-	if err := decoder.Decode(&run); err != nil {
+	run, err := readRoute(input)
+	if err != nil {
 		return fmt.Errorf("can't read the route: %w", err)
 	}
 
@@ -57,6 +55,20 @@ func plan(input io.Reader, output, warnings io.Writer) error {
 		fmt.Fprintf(warnings, "plan: the fit stopped %.2f riders short, so the survey is followed loosely\n", fit.Gap)
 	}
 	return printTrips(output, run.Stops, table)
+}
+
+// readRoute reads all of the input, which has to be one route.
+func readRoute(input io.Reader) (route, error) {
+	var run route
+	decoder := json.NewDecoder(input)
+	decoder.DisallowUnknownFields()
+	if err := decoder.Decode(&run); err != nil {
+		return route{}, err
+	}
+	if _, err := decoder.Token(); err != io.EOF {
+		return route{}, errors.New("more input follows it")
+	}
+	return run, nil
 }
 
 // withNames rewords an error, since the library only knows the stops by their numbers.
