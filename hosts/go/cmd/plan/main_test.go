@@ -57,3 +57,16 @@ func TestOnlyWhiteSpaceMayFollowTheRoute(t *testing.T) {
 		}
 	}
 }
+
+func TestALostCountIsNotTakenForZero(t *testing.T) {
+	// Two riders got on at B and two got off, so the counts still add up without that stop's.
+	input := `{"seats": 19, "stops": [
+		{"name": "A", "on": 5, "off": 0, "survey": [0, 1, 1]},
+		{"name": "B", "on": null, "off": null, "survey": [0, 0, 1]},
+		{"name": "C", "on": 0, "off": 5, "survey": [0, 0, 0]}]}`
+	var output strings.Builder
+	err := plan(strings.NewReader(input), &output, &output)
+	if err == nil || err.Error() != `can't read the route: at B, "on" is missing` || output.Len() > 0 {
+		t.Errorf("got %v and %q", err, output.String())
+	}
+}
