@@ -6,21 +6,23 @@ import (
 	"errors"
 	"fmt"
 	"io"
+	"math"
 	"os"
 	"text/tabwriter"
 
 	"headcounts/minibus"
 )
 
+// The numbers are pointers because the decoder would take a null or an absent one for zero.
 type route struct {
-	Seats uint32
+	Seats *uint32
 	Stops []stop
 }
 
 type stop struct {
 	Name    string
-	On, Off int64
-	Survey  []float64 // The weight of the trip from here to each stop of the route.
+	On, Off *int64
+	Survey  []*float64 // The weight of the trip from here to each stop of the route.
 }
 
 func main() {
@@ -36,15 +38,22 @@ func plan(input io.Reader, output, warnings io.Writer) error {
 		return fmt.Errorf("can't read the route: %w", err)
 	}
 
-	counts := minibus.Counts{Seats: run.Seats}
+	counts := minibus.Counts{Seats: *run.Seats}
 	var table []float64
 	for _, stop := range run.Stops {
 		if len(stop.Survey) != len(run.Stops) {
 			return fmt.Errorf("at %s, the survey needs %d weights", stop.Name, len(run.Stops))
 		}
-		counts.Boardings = append(counts.Boardings, stop.On)
-		counts.Alightings = append(counts.Alightings, stop.Off)
-		table = append(table, stop.Survey...)
+		counts.Boardings = append(counts.Boardings, *stop.On)
+		counts.Alightings = append(counts.Alightings, *stop.Off)
+		for _, weight := range stop.Survey {
+			if weight == nil {
+				// The library refuses this on a forward trip, and ignores it on any other.
+				table = append(table, math.NaN())
+			} else {
+				table = append(table, *weight)
+			}
+		}
 	}
 
 	fit, err := minibus.Estimate(counts, table)
@@ -57,7 +66,7 @@ func plan(input io.Reader, output, warnings io.Writer) error {
 	return printTrips(output, run.Stops, table)
 }
 
-// readRoute reads all of the input, which has to be one route.
+// readRoute reads all of the input, which has to be one complete route.
 func readRoute(input io.Reader) (route, error) {
 	var run route
 	decoder := json.NewDecoder(input)
@@ -68,7 +77,30 @@ func readRoute(input io.Reader) (route, error) {
 	if _, err := decoder.Token(); err != io.EOF {
 		return route{}, errors.New("more input follows it")
 	}
-	return run, nil
+	return run, run.checkComplete()
+}
+
+// checkComplete returns an error for the first field that's null or absent.
+func (run route) checkComplete() error {
+	switch {
+	case run.Seats == nil:
+		return errors.New(`"seats" is missing`)
+	case run.Stops == nil:
+		return errors.New(`"stops" is missing`)
+	}
+	for _, stop := range run.Stops {
+		switch {
+		case stop.Name == "":
+			return errors.New(`a stop has no "name"`)
+		case stop.On == nil:
+			return fmt.Errorf(`at %s, "on" is missing`, stop.Name)
+		case stop.Off == nil:
+			return fmt.Errorf(`at %s, "off" is missing`, stop.Name)
+		case stop.Survey == nil:
+			return fmt.Errorf(`at %s, "survey" is missing`, stop.Name)
+		}
+	}
+	return nil
 }
 
 // withNames rewords an error, since the library only knows the stops by their numbers.
@@ -79,7 +111,11 @@ func withNames(err error, stops []stop) error {
 	}
 	var weight *minibus.WeightError
 	if errors.As(err, &weight) {
-		return fmt.Errorf("the survey's weight from %s to %s is negative", stops[weight.From].Name, stops[weight.To].Name)
+		from, to := stops[weight.From], stops[weight.To]
+		if from.Survey[weight.To] == nil {
+			return fmt.Errorf("the survey's weight from %s to %s is missing", from.Name, to.Name)
+		}
+		return fmt.Errorf("the survey's weight from %s to %s is negative", from.Name, to.Name)
 	}
 	return err
 }
