@@ -43,6 +43,7 @@ pub fn fit(edit table: [F64], boardings: [Int], alightings: [Int], max_passes: P
 
   claim terminates
   claim result.is_honest(max_passes)
+  claim before scale_rows { seed(_, boardings, alightings) returned _ }
 
   seed(edit table, boardings, alightings)
 
