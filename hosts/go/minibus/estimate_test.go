@@ -1,6 +1,7 @@
 package minibus
 
 import (
+	"errors"
 	"fmt"
 	"math"
 	"math/rand"
@@ -8,6 +9,7 @@ import (
 	"slices"
 	"sync"
 	"testing"
+	"unsafe"
 )
 
 func ExampleEstimate() {
@@ -93,6 +95,21 @@ func TestEstimateRefusesBadArguments(t *testing.T) {
 	if _, err := Estimate(counts, table); !reflect.DeepEqual(err, &WeightError{From: 1, To: 2}) {
 		t.Errorf("NaN: %v", err)
 	}
+}
+
+// No valid input is known to stop the library, but a table that overlaps the counts does.
+func TestAStoppedCallIsAnErrorAndTheNextOneWorks(t *testing.T) {
+	table := make([]float64, 4)
+	zeros := unsafe.Slice((*int64)(unsafe.Pointer(&table[0])), 2)
+	if _, err := Estimate(Counts{zeros, zeros, 19}, table); !errors.Is(err, ErrStopped) {
+		t.Errorf("got %v, want ErrStopped", err)
+	}
+
+	counts := Counts{[]int64{2, 0}, []int64{0, 2}, 19}
+	if _, err := Estimate(counts, table); err != nil {
+		t.Fatal(err)
+	}
+	checkTable(t, counts, table)
 }
 
 func TestEstimateAcceptsAnEmptyRoute(t *testing.T) {
