@@ -4,10 +4,16 @@
 - **Does a zero in the survey forbid a trip?** The survey is "rough", and the spec refuses only
   counts, so we take a zero to mean "never seen". The counts win: such a trip gets riders if they
   can't be matched otherwise. It can also get some when they could be, if the counts contradict the
-  survey's odds along a chain of stops by a factor of about 10^12 in all. Should that be ruled out?
+  survey's odds along a chain of stops by a factor of about 10^12 in all. An ordinary survey can do
+  that, if it saw mostly short trips: on 20 stops, one put about 400 more of 30,000 riders on unseen
+  trips than the counts force. Should unseen trips get only the riders that the counts force?
 - **Are the counts for one run, or for many?** We take them as one run of one bus, from empty to
   empty. For the totals of several runs, pass the seats of all of them together. An overfull run
-  can then hide among emptier ones.
+  can then hide among emptier ones, and thousands of riders can use up the passes even on four
+  stops. If totals are the usual input, the fit needs a faster method than plain scaling.
+- **Can a route pass the same stop twice?** We know stops only by their order. So on a circular
+  route, a rider can go from the terminus to the terminus, and `plan` prints the same name for both
+  visits, in trips and in refusals. Does that count as getting off where they boarded?
 - **What if riders are still aboard after the last stop?** No table could match both counts, so
   they're refused, and the last stop is named. Neither count is adjusted to agree with the other.
 
