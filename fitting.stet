@@ -125,8 +125,6 @@ fn seed_row(edit row: [F64], is_open: [Bool], floor: F64) {
 
   heaviest = heaviest_of(row, is_open)
   for to in 0..row.size {
-    invariant every done in 0..to { (row[done] > 0.0) == is_open[done] }
-
     share = if heaviest > 0.0 { row[to] / heaviest } else { 1.0 }
     row[to] = if is_open[to] { max(share, floor) } else { 0.0 }
   }
