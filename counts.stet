@@ -1,5 +1,8 @@
 // Decides whether one run of a bus could have produced the head counts.
 
+// The head counts of one run, with an entry for each stop, and the seats on its bus.
+pub data Counts { boardings: List<Int>, alightings: List<Int>, seats: u32 }
+
 // If a stop has several of these, the first is reported.
 pub type Reason = negative_count | negative_load | overfull | left_aboard
 
