@@ -58,11 +58,65 @@ pub fn fit(edit table: [F64], boardings: [Int], alightings: [Int], max_passes: P
 
     // The columns were scaled last, so only the rows can be off.
     totals = row_totals(table, boardings.size)
-    var gap = 0.0
-    for stop, total in totals { gap += (total - F64(boardings[stop])).abs() }
-
+    gap = gap_between(boardings, totals)
     is_converged = gap <= tolerance
     if is_converged or passes == max_passes { return Fit { passes, gap, is_converged } }
+  }
+}
+
+// Fits one of several runs whose tables will be added up. Their gaps add up too, so it carries on
+// from `fit` until this one's is within its share of the tolerance. For a run that's alone, that
+// changes nothing.
+pub fn fit_as_one_of(
+  runs: Size,
+  edit table: [F64],
+  boardings: [Int],
+  alightings: [Int],
+  max_passes: PassLimit,
+) -> Fit {
+  require boardings.size == alightings.size, table.size == boardings.size * boardings.size
+
+  proved require is_survey(table, boardings.size)
+
+  start = fit(edit table, boardings, alightings, max_passes)
+  var passes = start.passes, gap = start.gap, momentum = List.filled(boardings.size, 1.0)
+  while gap > tolerance / F64(runs) and passes < max_passes {
+    scale_with_momentum(edit table, edit momentum, boardings, alightings)
+    passes += 1
+    gap = gap_between(boardings, row_totals(table, boardings.size))
+  }
+
+  Fit { passes, gap, is_converged: gap <= tolerance }
+}
+
+// A pass that first repeats what the last one did to the columns (Nesterov's method, with
+// restarts). With a sparse survey, plain passes need ten times as many to make the gap ten times
+// smaller, and these need about three times. They still only scale rows and columns, so the fit is
+// the same.
+fn scale_with_momentum(
+  edit table: [F64],
+  edit momentum: [F64],
+  boardings: [Int],
+  alightings: [Int],
+) {
+  require momentum.size == boardings.size == alightings.size
+  require table.size == boardings.size * boardings.size
+
+  stops = boardings.size
+  scale_columns(edit table, momentum)
+  scale_rows(edit table, factors_for(boardings, row_totals(table, stops)))
+  totals = column_totals(table, stops)
+  factors = factors_for(alightings, totals)
+  scale_columns(edit table, factors)
+
+  // If the columns had to be pulled back, the momentum has overshot, and starts again from rest.
+  var agreement = 0.0
+  for to, total in totals {
+    agreement += (F64(alightings[to]) - total) * (momentum[to] - 1.0)
+  }
+
+  for to, factor in factors {
+    momentum[to] = if agreement < 0.0 { 1.0 } else { momentum[to] * factor }
   }
 }
 
@@ -224,6 +278,15 @@ fn factors_for(counts: [Int], totals: [F64]) -> List<F64> {
   } else {
     F64(counts[stop]) / totals[stop]
   })
+}
+
+// The riders by which the totals miss their counts, all together.
+fn gap_between(counts: [Int], totals: [F64]) -> F64 {
+  require counts.size == totals.size
+
+  var gap = 0.0
+  for stop, total in totals { gap += (total - F64(counts[stop])).abs() }
+  gap
 }
 
 // Once the table is seeded, only forward trips have riders, so these four skip the rest.

@@ -1,3 +1,4 @@
+import random
 import ./model { gap_of, plain_fit }
 import ./runs { Crowd, Party, RealStops, Stops, real_run, rough_survey, run_of, table_of }
 
@@ -103,4 +104,63 @@ test "a real route's fit agrees with the plain one, and reports its true gap" (
   result = fit(edit table, run.boardings, run.alightings, max_passes)
   expect is_near(table, plain_fit(survey, run, max_passes))
   expect (result.gap - gap_of(table, run)).abs() < 1e-6
+}
+
+test "a run that's alone is fitted just as before" (stops: Stops, parties: List<Party>, seed: u8) {
+  run = run_of(stops, parties)
+  max_passes: PassLimit = each(1, 100_000)
+  var alone = rough_survey(stops, seed), as_one = rough_survey(stops, seed)
+  expect fit_as_one_of(1, edit as_one, run.boardings, run.alightings, max_passes)
+    == fit(edit alone, run.boardings, run.alightings, max_passes)
+  expect as_one == alone
+}
+
+test "a fit that only creeps still gets within its share of the tolerance" {
+  // The counts leave nobody for the trip from stop 1 to stop 2. After n plain passes the gap is
+  // about 9 / n, so they'd take nearly a million to reach 0.00001.
+  survey = table_of(4, [(0, 2, 1.0), (1, 2, 1.0), (1, 3, 1.0)])
+  var table = copy survey
+  result = fit_as_one_of(1000, edit table, [9, 9, 0, 0], [0, 0, 9, 9], 100_000)
+  expect result.gap <= 0.00001 and result.passes < 3000
+
+  table = copy survey
+  limit = result.passes - 1
+  cut_short = fit_as_one_of(1000, edit table, [9, 9, 0, 0], [0, 0, 9, 9], limit)
+  expect cut_short.passes == limit and cut_short.gap > 0.00001
+}
+
+test "momentum leads to the same fit as plain scaling, and its true gap is reported" (
+  stops: RealStops,
+  crowd: Crowd,
+  seed: u16,
+) {
+  run = real_run(stops, crowd, seed)
+  survey = rough_survey(stops, seed)
+  var table = copy survey
+  result = fit_as_one_of(1000, edit table, run.boardings, run.alightings, 100_000)
+  expect result.gap <= 0.00001 and (result.gap - gap_of(table, run)).abs() < 1e-9
+
+  // Neither is further from the exact fit than its gap.
+  plain = plain_fit(survey, run, 1000, 0.00001)
+  slack = result.gap + gap_of(plain, run) + 1e-9
+  expect every at, riders in table { (riders - plain[at]).abs() <= slack }
+}
+
+test "momentum doesn't run away, with extreme weights and counts and a goal that's out of reach" (
+  stops: Stops,
+  parties: List<Party>,
+  seed: u16,
+) {
+  run = run_of(stops, parties)
+  scale = each(1, u32.max_value() / max(run.boardings.sum(), 1))
+  boardings = run.boardings.map(count => count * scale)
+  alightings = run.alightings.map(count => count * scale)
+
+  var rng = random.new(seed)
+  digits = each(1, 12, 308)
+  var table = List.filled_by(stops * stops, _ => F64(10).pow(F64(rng.between(-digits, digits))))
+  var plain = copy table
+  start = fit(edit plain, boardings, alightings, 20_000)
+  result = fit_as_one_of(1 << 40, edit table, boardings, alightings, 20_000)
+  expect table.all(riders => riders.is_finite()) and result.is_converged == start.is_converged
 }

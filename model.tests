@@ -3,15 +3,15 @@
 
 import ./runs { Run }
 
-// Scales the rows and columns in turn, until the rows are within 0.01 riders of their counts or the
-// passes run out.
-pub fn plain_fit(survey: [F64], run: Run, max_passes: Int) -> List<F64> {
+// Scales the rows and columns in turn, until the rows are within `goal` riders of their counts or
+// the passes run out.
+pub fn plain_fit(survey: [F64], run: Run, max_passes: Int, goal: F64 = 0.01) -> List<F64> {
   stops = run.stops
   var table = starting_weights(survey, run)
   for _ in 0..max_passes {
     for from in 0..stops { scale(edit table, from * stops, 1, run.boardings, from) }
     for to in 0..stops { scale(edit table, to, stops, run.alightings, to) }
-    if gap_of(table, run) <= 0.01 { break }
+    if gap_of(table, run) <= goal { break }
   }
 
   table
