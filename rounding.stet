@@ -4,6 +4,9 @@
 import graph
 import ./settling { is_triangular }
 
+// The table holds floats, which can't count every rider beyond this.
+pub const max_riders = (1 << 53) - 1
+
 // The flow takes whole costs, so a rider is divided into this many parts.
 const parts_per_rider = 1 << 16
 
@@ -16,7 +19,7 @@ type Candidate { from: Size, to: Size, cost: u32 }
 
 // Whether the riders are the fitted value, rounded up or down.
 pub spec fn is_rounded(riders: Int, fitted: F64) -> Bool {
-  0 <= riders <= 1 << 32 and F64(riders - 1) < fitted < F64(riders + 1)
+  0 <= riders <= max_riders and F64(riders - 1) < fitted < F64(riders + 1)
 }
 
 // Returns the rounding that's nearest to the table among those that meet the counts, in the form
@@ -38,8 +41,7 @@ pub fn round(
 
   stops = boardings.size
   var rounded = List.filled(table.size, 0), candidates = List<Candidate>()
-  var spare_on = boardings.map(count => count_of(count))
-  var spare_off = alightings.map(count => count_of(count))
+  var spare_on = copy boardings, spare_off = copy alightings
   for from in 0..stops {
     invariant rounded.size == table.size and rounds_rows(rounded, table, stops, from)
     invariant every candidate in candidates { candidate.can_round_up(table, stops) }
@@ -57,8 +59,8 @@ pub fn round(
       rounded[at] = riders
 
       // A fit that ran out of passes can overshoot a count, which then has nobody to spare.
-      spare_on[from] = spare_on[from].saturating_sub(riders)
-      spare_off[to] = spare_off[to].saturating_sub(riders)
+      spare_on[from] = max(spare_on[from], riders) - riders
+      spare_off[to] = max(spare_off[to], riders) - riders
 
       fraction = table[at] - F64(riders)
       if fraction > 0.0 {
@@ -72,7 +74,7 @@ pub fn round(
 
     prove candidate.can_round_up(table, stops)
     at = candidate.from * stops + candidate.to
-    rounded[at] = Int(whole_part(table[at])) + 1
+    rounded[at] = whole_part(table[at]) + 1
   }
 
   List.filled_by(stops, to => List.filled_by(to, from => rounded[from * stops + to]))
@@ -90,16 +92,17 @@ spec fn rounds_rows(rounded: [Int], table: [F64], stops: Int, rows: Int) -> Bool
 spec fn Candidate.can_round_up(self, table: [F64], stops: Int) -> Bool {
   @from < @to < stops
     and table.size == stops * stops
-    and table[@from * stops + @to].to_int(0, u32.max_value()) is some(whole)
+    and table[@from * stops + @to].to_int(0, max_riders) is some(whole)
     and is_rounded(whole + 1, table[@from * stops + @to])
 }
 
-fn count_of(count: Int) -> u32 {
-  u32.of(count) else panic("a possible count is within the seats")
+fn whole_part(fitted: F64) -> Int {
+  fitted.to_int(0, max_riders) else panic("a fitted trip has from 0 to 2^53 riders")
 }
 
-fn whole_part(fitted: F64) -> u32 {
-  u32(fitted.to_int(0, u32.max_value()) else panic("a fitted trip is within the seats"))
+// A stop has far fewer candidates than a u32 can count, so no more spare riders could be used.
+fn capacity_for(spare: Int) -> u32 {
+  u32.of(min(spare, u32.max_value())) else panic("a possible count isn't negative")
 }
 
 // The number of trips to round up is fixed, so the total error is least when their fractions are
@@ -113,7 +116,7 @@ fn cost_of(fraction: F64, is_unseen: Bool) -> u32 {
 // Gives as many spare riders a trip as it can, at most one on each candidate, at the least cost.
 // Each flows from the source, to the stop where they board, to the one where they alight, to the
 // sink.
-fn cheapest_choice(candidates: [Candidate], spare_on: [u32], spare_off: [u32]) -> List<Candidate> {
+fn cheapest_choice(candidates: [Candidate], spare_on: [Int], spare_off: [Int]) -> List<Candidate> {
   require spare_on.size == spare_off.size
 
   claim every candidate in result { candidates.has(candidate) }
@@ -123,7 +126,8 @@ fn cheapest_choice(candidates: [Candidate], spare_on: [u32], spare_off: [u32]) -
   edges = candidates.map(trip => (Int(trip.from), stops + trip.to))
     + List.filled_by(stops, stop => (source, stop))
     + List.filled_by(stops, stop => (stops + stop, sink))
-  capacities = List.filled(candidates.size, u32(1)) + spare_on + spare_off
+  capacities =
+    List.filled(candidates.size, u32(1)) + (spare_on + spare_off).map(spare => capacity_for(spare))
   costs = candidates.map(trip => trip.cost) + List.filled(2 * stops, u32(0))
 
   network = graph.Network.from_edges(sink + 1, edges) else panic("a route has under 2^30 trips")

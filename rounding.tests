@@ -55,6 +55,15 @@ test "one rider is kept off an unseen trip, even if every other rider has to mov
   expect every from in 0..half { exits[half + (from + 1) % half][from] == 1 }
 }
 
+test "a table can have more riders than any one bus" {
+  many = each(1 << 32, 1 << 50)
+  (light, heavy) = (F64(many) + 0.25, F64(many) + 0.75)
+  table = table_of(4, [(0, 2, light), (0, 3, heavy), (1, 2, heavy), (1, 3, light)])
+  total = 2 * many + 1
+  exits = round(table, List.filled(16, false), [total, total, 0, 0], [0, 0, total, total])
+  expect exits[2] == [many, many + 1] and exits[3] == [many + 1, many, 0]
+}
+
 // Lower is better, and the riders on unseen trips count first.
 fn score(whole: [F64], fitted: [F64], is_unseen: [Bool]) -> (Int, F64) {
   var unseen = 0, error = 0.0

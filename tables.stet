@@ -1,7 +1,7 @@
 // The caller's table, which holds the survey on the way in and whole riders on the way out.
 // The trip from one stop to another is at `from * stops + to`.
 
-import ./rounding { is_rounded }
+import ./rounding { is_rounded, max_riders }
 import ./settling { meets_counts, riders_from }
 
 pub data Trip { from: Size, to: Size }
@@ -48,7 +48,7 @@ pub spec fn riders(table: [F64], stops: Int, from: Int, to: Int) -> Int {
 pub spec fn is_whole(table: [F64], stops: Int) -> Bool {
   table.size == stops * stops and every from in 0..stops {
     every to in 0..stops {
-      0 <= riders(table, stops, from, to) <= u32.max_value()
+      0 <= riders(table, stops, from, to) <= max_riders
         and table[from * stops + to] == F64(riders(table, stops, from, to))
     }
   }
@@ -97,7 +97,7 @@ pub fn write(edit table: [F64], exits: [List<Int>]) {
   require table.size == exits.size * exits.size
 
   proved require every column in exits {
-    every count in column { 0 <= count <= u32.max_value() }
+    every count in column { 0 <= count <= max_riders }
   }
 
   claim is_whole(table, exits.size) and holds(table, exits)
