@@ -8,7 +8,7 @@ import ./tables { is_allowed_weight, is_survey }
 
 // The fit ends once its rows miss their counts by this many riders, all together. Any gap below
 // one rider is enough for some rounding of the table to match the counts.
-const tolerance = 0.01
+pub const tolerance = 0.01
 
 // The most that an unseen trip weighs, as a share of the heaviest trip from the same stop. Scaling
 // can't lift a true zero, so a rough survey could otherwise make possible counts unreachable.
@@ -222,7 +222,7 @@ fn heaviest_of(row: [F64], is_open: [Bool]) -> F64 {
 }
 
 // For each boarding stop and each alighting stop, whether the counts leave room for a rider.
-fn open_trips(boardings: [Int], alightings: [Int]) -> List<List<Bool>> {
+pub fn open_trips(boardings: [Int], alightings: [Int]) -> List<List<Bool>> {
   require boardings.size == alightings.size
 
   claim result.size == boardings.size and every ends in result { ends.size == boardings.size }

@@ -1,8 +1,5 @@
 import ./counts { Reason }
-
-fn bus(boardings: [Int], alightings: [Int], seats: u32 = 19) -> Counts {
-  Counts { boardings, alightings, seats }
-}
+import ./runs { bus }
 
 fn mended(stop: Size, reason: Reason, new_counts: Counts, size: u64) -> Outcome {
   :mended(Mend { fault: Fault { stop, reason }, counts: new_counts, size })

@@ -46,7 +46,7 @@ fn starting_weights(survey: [F64], run: Run) -> List<F64> {
 }
 
 // Whether the counts would still be possible without one rider who made this trip.
-fn could_ride(run: Run, from: Int, to: Int) -> Bool {
+pub fn could_ride(run: Run, from: Int, to: Int) -> Bool {
   var on = copy run.boardings, off = copy run.alightings, load = 0
   on[from] -= 1
   off[to] -= 1

@@ -1,6 +1,7 @@
 // Makes up runs of a bus for the other tests, rider by rider, so their counts are always possible.
 
 import random
+import ./counts { Counts }
 
 pub type Stops = Int where 2 <= it <= 7
 
@@ -28,6 +29,10 @@ pub fn run_of(stops: Size, parties: [Party]) -> Run {
   }
 
   run
+}
+
+pub fn bus(boardings: [Int], alightings: [Int], seats: u32 = 19) -> Counts {
+  Counts { boardings, alightings, seats }
 }
 
 // The length of a real minibus route.

@@ -25,6 +25,28 @@ pub spec fn meets_counts(exits: [List<Int>], boardings: [Int], alightings: [Int]
     and every from, count in boardings { riders_from(exits, from) == count }
 }
 
+// Whether a proposal already meets the counts.
+pub fn is_settled(proposal: [List<Int>], boardings: [Int], alightings: [Int]) -> Bool {
+  require proposal.size == boardings.size == alightings.size
+
+  proved require is_triangular(proposal)
+
+  var boarded = List<i128>()
+  for to, column in proposal {
+    var alighted: i128 = 0
+    for from, riders in column {
+      if riders < 0 { return false }
+      boarded[from] += riders
+      alighted += riders
+    }
+
+    if alighted != alightings[to] { return false }
+    boarded.push(0)
+  }
+
+  boarded == boardings.map(count => i128(count))
+}
+
 pub fn settle(
   proposal: [List<Int>],
   boardings: [Int],

@@ -23,4 +23,6 @@ test "any proposal is made to meet the counts" (
   expect List.filled_by(stops, from => exits[from + 1..].sum(column => column[from]))
     == run.boardings
   expect exits.all(column => column.all(riders => riders >= 0))
+  expect is_settled(exits, run.boardings, run.alightings)
+  expect is_settled(proposal, run.boardings, run.alightings) == (proposal == exits)
 }

@@ -1,0 +1,144 @@
+import ./minibus
+import ./model { can_improve, could_ride, gap_of, plain_fit }
+import ./runs { Crowd, Party, RealStops, Run, Stops, bus, real_run, rough_survey, run_of, table_of }
+
+fn counts_of(run: Run) -> Counts { bus(run.boardings, run.alightings, u32.max_value()) }
+
+// Checks the rules that hold whether or not the fit converged.
+fn expect_ridden(table: [F64], runs: [Run], stops: Size) {
+  var on = List.filled(stops, 0), off = List.filled(stops, 0)
+  for at, cell in table {
+    (from, to) = (at / stops, at % stops)
+    riders = cell.to_int() else panic("{cell} riders")
+    expect F64(riders) == cell and riders >= 0
+    expect riders == 0 or runs.any(run => could_ride(run, from, to))
+    on[from] += riders
+    off[to] += riders
+  }
+
+  expect on == List.filled_by(stops, stop => runs.sum(run => run.boardings[stop]))
+  expect off == List.filled_by(stops, stop => runs.sum(run => run.alightings[stop]))
+}
+
+test "the sums are rounded once" {
+  run = bus([1, 1, 0, 0], [0, 0, 1, 1])
+  var survey = List.filled(16, 1.0)
+  survey[2] = 9.0
+
+  var table = copy survey
+  expect estimate(List.filled(100, run), edit table, 4, 100_000).is_converged
+  expect table == table_of(4, [(0, 2, 75.0), (0, 3, 25.0), (1, 2, 25.0), (1, 3, 75.0)])
+
+  table = copy survey
+  expect estimate([run], edit table, 4, 100_000).is_converged
+  expect table == table_of(4, [(0, 2, 1.0), (1, 3, 1.0)])
+}
+
+test "nobody changes buses" {
+  var table = List.filled(16, 1.0)
+  runs = [bus([4, 0, 0, 0], [0, 0, 4, 0]), bus([0, 4, 0, 0], [0, 0, 0, 4])]
+  _ = estimate(runs, edit table, 4, each(1, 100_000))
+  expect table == table_of(4, [(0, 2, 4.0), (1, 3, 4.0)])
+}
+
+test "no runs give zeros" {
+  stops = each(0, 1, 3)
+  var table = List.filled(stops * stops, 1.0)
+  expect estimate([], edit table, stops, 1) == Fit { passes: 0, gap: 0.0, is_converged: true }
+  expect table == List.filled(stops * stops, 0.0)
+}
+
+test "a period of one run gives that run's table, converged or not" (
+  stops: RealStops,
+  crowd: Crowd,
+  seed: u16,
+) {
+  run = counts_of(real_run(stops, crowd, seed))
+  max_passes: PassLimit = each(1, 20, 1000)
+  var table = rough_survey(stops, seed), alone = rough_survey(stops, seed)
+  expect estimate([run], edit table, stops, max_passes)
+    == minibus.estimate(run.boardings, run.alightings, run.seats, edit alone, max_passes)
+  expect table == alone
+}
+
+test "the totals are met and nobody changes buses, whatever the weights, the riders or the passes" (
+  stops: Stops,
+  buses: [List<Party>; 4],
+  weights: List<F64>,
+) {
+  var runs = buses.map(parties => run_of(stops, parties))
+  is_huge = each(false, true)
+  for edit run in runs {
+    scale = if is_huge { u32.max_value() / max(run.boardings.sum(), 1) } else { 1 }
+    run.boardings = run.boardings.map(count => count * scale)
+    run.alightings = run.alightings.map(count => count * scale)
+  }
+
+  var table = List.filled(stops * stops, 0.0)
+  for at, weight in weights {
+    if weight.is_finite() { table[at * 11 % table.size] = weight.abs() }
+  }
+
+  _ = estimate(runs.map(run => counts_of(run)), edit table, stops, each(1, 300))
+  expect_ridden(table, runs, stops)
+}
+
+fn quiet_runs(count: Size, stops: RealStops, seed: u16) -> List<Run> {
+  List.filled_by(count, at => real_run(stops, :quiet, seed +% u16(at)))
+}
+
+test "on a real route, each trip is the sum of its plainly fitted values, rounded" (
+  stops: RealStops,
+  seed: u16,
+) {
+  runs = quiet_runs(4, stops, seed)
+  survey = rough_survey(stops, seed)
+  var sums = List.filled(survey.size, 0.0), slack = 0.01
+  for run in runs {
+    plain = plain_fit(survey, run, 1000, 0.001)
+    for at, riders in plain { sums[at] += riders }
+    slack += gap_of(plain, run)
+  }
+
+  var table = copy survey
+  expect estimate(runs.map(run => counts_of(run)), edit table, stops, 100_000).is_converged
+  expect every at, riders in table { (riders - sums[at]).abs() < 1.0 + slack }
+}
+
+test "no other rounding of the sums has fewer riders on unseen trips, or else less error" (
+  stops: RealStops,
+  seed: u16,
+) {
+  runs = quiet_runs(4, stops, seed)
+  survey = rough_survey(stops, seed)
+  max_passes: PassLimit = each(1, 20, 100_000)
+  var sums = List.filled(survey.size, 0.0), gap = 0.0, passes: u32 = 0
+  for run in runs {
+    var fitted = copy survey
+    fit = fitting.fit_as_one_of(4, edit fitted, run.boardings, run.alightings, max_passes)
+    for at, riders in fitted { sums[at] += riders }
+    gap += fit.gap
+    passes = max(passes, fit.passes)
+  }
+
+  var table = copy survey
+  fit = estimate(runs.map(run => counts_of(run)), edit table, stops, max_passes)
+  expect fit == Fit { passes, gap, is_converged: gap <= 0.01 }
+  expect_ridden(table, runs, stops)
+  if gap < 1.0 {
+    expect every at, riders in table { riders == sums[at].floor() or riders == sums[at].ceil() }
+    expect not can_improve(table, sums, survey.map(weight => weight == 0.0), stops)
+  }
+}
+
+test "runs whose fits don't finish don't cost the others their light trips" {
+  // After 20 passes, the last runs' fits each still have 2.5 riders from stop 4 to stop 5.
+  light = bus([1, 1, 0, 0, 0, 0, 0], [0, 0, 1, 1, 0, 0, 0])
+  slow = bus([0, 0, 0, 100, 100, 0, 0], [0, 0, 0, 0, 0, 100, 100], 200)
+  survey_of_light = [(0, 2, 9.0), (0, 3, 1.0), (1, 2, 1.0), (1, 3, 1.0)]
+  var table = table_of(7, survey_of_light + [(3, 5, 1.0), (4, 5, 1.0), (4, 6, 1.0)])
+  fit = estimate(List.filled(100, light) + [slow, slow], edit table, 7, 20)
+  expect not fit.is_converged and fit.passes == 20 and fit.gap > 9.0
+  expect table[2..4] == [75.0, 25.0] and table[7 + 2..7 + 4] == [25.0, 75.0]
+  expect table[4 * 7 + 5] <= 5.0
+}
