@@ -22,6 +22,22 @@ pub fn outcome_of(run: Counts, allowance: u64) -> Outcome {
   :mended(Mend { fault, counts: mended, size: u64(size) })
 }
 
+// The counts that go into the table, in order.
+pub fn used_counts(runs: [Counts], outcomes: [Outcome]) -> List<Counts> {
+  require runs.size == outcomes.size
+
+  var used = List<Counts>()
+  for at, outcome in outcomes {
+    match outcome {
+      :as_counted => used.push(runs[at])
+      :mended(change) => used.push(change.counts)
+      :set_aside(_) => {}
+    }
+  }
+
+  used
+}
+
 // Returns possible counts, and how far they are from the run's. A count is changed only when the
 // bus forces it, and by no more than it has to be.
 fn mend(run: Counts) -> (Counts, i128) {

@@ -3,8 +3,10 @@
 
 must only panic explicitly
 
-import ./counts { Fault, first_fault }
+import ./counts { Counts, Fault, first_fault }
 import ./fitting { Fit, PassLimit }
+import ./mending { Outcome }
+import ./period
 import ./rounding
 import ./settling
 import ./tables { Trip }
@@ -68,4 +70,35 @@ export fn estimate(
   tables.write(edit table, exits)
   proof tables.counts_carry_over(table, exits, boardings, alightings)
   fit
+}
+
+// Why the library won't use a period. A survey that isn't square fits no run, so `not_square` only
+// comes up if there are none.
+pub type PeriodRefusal = wrong_size(Size) | not_square | bad_weight(Trip)
+
+// The fit's passes are the most that any run took, and its gap is the sum of the runs' gaps.
+pub data Report { fit: Fit, outcomes: List<Outcome> }
+
+// Replaces the survey in `table` with the riders of many runs on one route, and says what became of
+// each run. One whose counts are impossible is mended if that changes them by at most `allowance`
+// heads, and is otherwise set aside. A refusal leaves the table as it was.
+export fn estimate_period(
+  runs: [Counts],
+  allowance: u64,
+  edit table: [F64],
+  max_passes: PassLimit = default_max_passes,
+) -> Report fails PeriodRefusal {
+  stops = table.size.isqrt()
+  for at, run in runs {
+    if stops * stops != table.size or run.boardings.size != stops or run.alightings.size != stops {
+      fail :wrong_size(at)
+    }
+  }
+
+  if stops * stops != table.size { fail :not_square }
+  if tables.first_bad_weight(table, stops) is some(trip) { fail :bad_weight(trip) }
+
+  outcomes = runs.map(run => mending.outcome_of(run, allowance))
+  fit = period.estimate(mending.used_counts(runs, outcomes), edit table, stops, max_passes)
+  Report { fit, outcomes }
 }

@@ -1,6 +1,7 @@
 import random
+import ./mending { Mend }
 import ./model { can_improve, plain_fit }
-import ./runs { Crowd, Party, RealStops, Run, Stops, real_run, rough_survey, run_of, table_of }
+import ./runs { Crowd, Party, RealStops, Run, Stops, bus, real_run, rough_survey, run_of, table_of }
 
 test "counts are accepted, or refused with a reason" {
   check_counts([2, 0], [0, 2], 19)
@@ -311,4 +312,88 @@ test "a survey that saw every trip gives them back, however much it favors some 
   survey =
     List.filled_by(stops * stops, at => run.trips[at] * bias_on[at / stops] * bias_off[at % stops])
   expect estimated(run, survey) == run.trips
+}
+
+// Estimates a period on three stops, where every weight is 1.
+fn period_of(runs: [Counts], allowance: u64) -> (List<Outcome>, List<F64>) {
+  var table = List.filled(9, 1.0)
+  report = estimate_period(runs, allowance, edit table)
+  expect report.fit.is_converged
+  (report.outcomes, table)
+}
+
+test "a period's impossible runs are mended or set aside, and reported in order" {
+  runs = [bus([5, 2, 0], [0, 3, 4]), bus([3, 2, 0], [0, 4, 2]), bus([5, 2, 0], [0, 3, 3])]
+  short = Fault { stop: 1, reason: :negative_load }
+  left = Fault { stop: 2, reason: :left_aboard }
+
+  (outcomes, table) = period_of(runs, 1)
+  expect outcomes == [
+    :as_counted,
+    :mended(Mend { fault: short, counts: bus([3, 2, 0], [0, 3, 2]), size: 1 }),
+    :mended(Mend { fault: left, counts: bus([5, 2, 0], [0, 3, 4]), size: 1 }),
+  ]
+  expect table == table_of(3, [(0, 1, 9.0), (0, 2, 4.0), (1, 2, 6.0)])
+
+  (strict_outcomes, strict_table) = period_of(runs, 0)
+  expect strict_outcomes == [:as_counted, :set_aside(short), :set_aside(left)]
+  expect strict_table == table_of(3, [(0, 1, 3.0), (0, 2, 2.0), (1, 2, 2.0)])
+}
+
+test "each run of a period has its own seats" {
+  runs = [bus([17, 2, 0], [0, 3, 16], 16), bus([17, 2, 0], [0, 3, 16], 19)]
+  fault = Fault { stop: 0, reason: :overfull }
+
+  (outcomes, table) = period_of(runs, 2)
+  mend = Mend { fault, counts: bus([16, 2, 0], [0, 3, 15], 16), size: 2 }
+  expect outcomes == [:mended(mend), :as_counted]
+  expect table == table_of(3, [(0, 1, 6.0), (0, 2, 27.0), (1, 2, 4.0)])
+
+  (strict_outcomes, strict_table) = period_of(runs, 1)
+  expect strict_outcomes == [:set_aside(fault), :as_counted]
+  expect strict_table == table_of(3, [(0, 1, 3.0), (0, 2, 14.0), (1, 2, 2.0)])
+}
+
+test "runs with negative counts add nothing to a period" {
+  runs = [bus([2, 0, 1], [1, 0, 2]), bus([2, -1, 0], [0, 0, 1]), bus([1, 0, 0], [0, 2, -1])]
+  (outcomes, table) = period_of(runs, 100)
+  fault = Fault { stop: 0, reason: :negative_load }
+  expect outcomes == [
+    :mended(Mend { fault, counts: bus([2, 0, 0], [0, 0, 2]), size: 2 }),
+    :set_aside(Fault { stop: 1, reason: :negative_count }),
+    :set_aside(Fault { stop: 1, reason: :negative_load }),
+  ]
+  expect table == table_of(3, [(0, 2, 2.0)])
+  expect period_of(runs[1..], 100).1 == List.filled(9, 0.0)
+  expect period_of([], 100).1 == List.filled(9, 0.0)
+}
+
+test "runs that are set aside don't change how the others are fitted" (seed: u16) {
+  run = real_run(25, :busy, seed)
+  good = bus(run.boardings, run.alightings, 1000)
+  bad = bus(run.boardings, run.alightings, 0)
+  var table = rough_survey(25, seed), alone = rough_survey(25, seed)
+  expect estimate_period([bad, good, bad], 0, edit table).fit
+    == estimate(good.boardings, good.alightings, good.seats, edit alone)
+  expect table == alone
+}
+
+test "a period is refused for its sizes, and then for its weights" {
+  var survey = List.filled(9, 1.0)
+  survey[2] = -1.0
+  var table = copy survey
+  runs = [bus([5, 2, 0], [0, 3, 4]), bus([3, 2, 0], [0, 4, 2])]
+  misfit = each(bus([4, 0, 0, 0], [0, 0, 4, 0]), bus([4, 0, 0], [0, 4]), bus([4, 0], [0, 4, 0]))
+  expect estimate_period(runs + [misfit, misfit], 0, edit table) fails :wrong_size(2)
+  expect estimate_period([misfit] + runs, 0, edit table) fails :wrong_size(0)
+  expect estimate_period(runs, 0, edit table) fails :bad_weight(Trip { from: 0, to: 2 })
+  expect estimate_period([], 0, edit table) fails :bad_weight(Trip { from: 0, to: 2 })
+  expect table == survey
+}
+
+test "a survey that isn't square is refused, with or without runs" {
+  var table = List.filled(10, 1.0)
+  expect estimate_period([bus([5, 2, 0], [0, 3, 4])], 0, edit table) fails :wrong_size(0)
+  expect estimate_period([], 0, edit table) fails :not_square
+  expect table == List.filled(10, 1.0)
 }
