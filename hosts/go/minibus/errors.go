@@ -63,16 +63,45 @@ func (err *WeightError) Error() string {
 	return fmt.Sprintf("the survey's weight from stop %d to stop %d is negative or not finite", err.From, err.To)
 }
 
+// A RunSizeError names the first run of a period that doesn't fit the survey. It wraps ErrWrongSize.
+type RunSizeError struct {
+	Run int
+}
+
+func (err *RunSizeError) Error() string {
+	return fmt.Sprintf("run %d and the survey disagree about the number of stops", err.Run)
+}
+
+func (err *RunSizeError) Unwrap() error { return ErrWrongSize }
+
 func refusalError(refusal *C.minibus_Refusal) error {
 	switch refusal.kind {
 	case C.minibus_Refusal_wrong_size:
 		return ErrWrongSize
 	case C.minibus_Refusal_impossible_counts:
-		fault := (*C.minibus_Fault)(unsafe.Pointer(&refusal.anon0))
-		return &CountsError{Stop: int(fault.stop), Reason: Reason(fault.reason)}
+		return countsError((*C.minibus_Fault)(unsafe.Pointer(&refusal.anon0)))
 	case C.minibus_Refusal_bad_weight:
-		trip := (*C.minibus_Trip)(unsafe.Pointer(&refusal.anon0))
-		return &WeightError{From: int(trip.from), To: int(trip.to)}
+		return weightError((*C.minibus_Trip)(unsafe.Pointer(&refusal.anon0)))
 	}
 	panic(fmt.Sprintf("minibus: the library has a refusal that this package lacks: %d", refusal.kind))
+}
+
+func periodRefusalError(refusal *C.minibus_PeriodRefusal) error {
+	switch refusal.kind {
+	case C.minibus_PeriodRefusal_wrong_size:
+		return &RunSizeError{Run: int(*(*C.int64_t)(unsafe.Pointer(&refusal.anon0)))}
+	case C.minibus_PeriodRefusal_not_square:
+		return ErrWrongSize
+	case C.minibus_PeriodRefusal_bad_weight:
+		return weightError((*C.minibus_Trip)(unsafe.Pointer(&refusal.anon0)))
+	}
+	panic(fmt.Sprintf("minibus: the library has a refusal that this package lacks: %d", refusal.kind))
+}
+
+func countsError(fault *C.minibus_Fault) *CountsError {
+	return &CountsError{Stop: int(fault.stop), Reason: Reason(fault.reason)}
+}
+
+func weightError(trip *C.minibus_Trip) *WeightError {
+	return &WeightError{From: int(trip.from), To: int(trip.to)}
 }

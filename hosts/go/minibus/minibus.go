@@ -84,8 +84,11 @@ func EstimateWithin(counts Counts, table []float64, maxPasses uint32) (Fit, erro
 	if result.kind == C.minibus_FitOrRefusal_failed {
 		return Fit{}, refusalError((*C.minibus_Refusal)(unsafe.Pointer(&result.anon0)))
 	}
-	fit := (*C.minibus_Fit)(unsafe.Pointer(&result.anon0))
-	return Fit{Passes: int(fit.passes), Gap: float64(fit.gap), Converged: bool(fit.is_converged)}, nil
+	return fitOf((*C.minibus_Fit)(unsafe.Pointer(&result.anon0))), nil
+}
+
+func fitOf(fit *C.minibus_Fit) Fit {
+	return Fit{Passes: int(fit.passes), Gap: float64(fit.gap), Converged: bool(fit.is_converged)}
 }
 
 // call gives one call of the library a heap, and turns a panic or a lack of memory into an error.
