@@ -1,0 +1,182 @@
+package minibus
+
+import (
+	"fmt"
+	"math"
+	"math/rand"
+	"reflect"
+	"slices"
+	"sync"
+	"testing"
+)
+
+// A simulation has the true trips of some runs of 19 seats, and a survey of 100 of their riders.
+type simulation struct {
+	runs          []Counts
+	trips, survey []float64
+}
+
+// simulate has would-be riders turn up for each run, and takes those who'd have a seat all the way.
+// Each stop further makes a trip less likely, by the factor falloff.
+func simulate(seed int64, runs, stops, waiting int, falloff float64) simulation {
+	rng := rand.New(rand.NewSource(seed))
+	demand := make([]float64, stops*stops) // The running total of the trips' odds.
+	var total float64
+	for at := range demand {
+		if length := at%stops - at/stops; length > 0 {
+			total += rng.ExpFloat64() * math.Pow(falloff, float64(length))
+		}
+		demand[at] = total
+	}
+
+	month := simulation{trips: make([]float64, stops*stops), survey: make([]float64, stops*stops)}
+	var riders []int
+	for len(month.runs) < runs {
+		run, aboard := Counts{make([]int64, stops), make([]int64, stops), 19}, make([]int, stops)
+		for i := 0; i < waiting; i++ {
+			trip, _ := slices.BinarySearch(demand, rng.Float64()*total)
+			from, to := trip/stops, trip%stops
+			if slices.Max(aboard[from:to]) == 19 {
+				continue
+			}
+			for leg := from; leg < to; leg++ {
+				aboard[leg]++
+			}
+			run.Boardings[from]++
+			run.Alightings[to]++
+			month.trips[trip]++
+			riders = append(riders, trip)
+		}
+		month.runs = append(month.runs, run)
+	}
+	for i := 0; i < 100; i++ {
+		month.survey[riders[rng.Intn(len(riders))]]++
+	}
+	return month
+}
+
+// miscount has the counter miss 1% of heads.
+func (month simulation) miscount(seed int64) {
+	rng := rand.New(rand.NewSource(seed))
+	for _, run := range month.runs {
+		for _, counts := range [][]int64{run.Boardings, run.Alightings} {
+			for stop, heads := range counts {
+				for ; heads > 0; heads-- {
+					if rng.Intn(100) == 0 {
+						counts[stop]--
+					}
+				}
+			}
+		}
+	}
+}
+
+// usedTotals adds up the counts and seats that the report says were used.
+func usedTotals(t *testing.T, runs []Counts, report Report) Counts {
+	t.Helper()
+	stops := len(runs[0].Boardings)
+	totals := Counts{make([]int64, stops), make([]int64, stops), 0}
+	for at, run := range runs {
+		outcome := report.Runs[at]
+		if err := Check(run); (err == nil) != (outcome.Use == AsCounted) || (err != nil && !reflect.DeepEqual(err, outcome.Fault)) {
+			t.Errorf("run %d: Check gives %v, and the report has %v", at, err, outcome)
+		}
+		switch outcome.Use {
+		case SetAside:
+			continue
+		case Mended:
+			run = outcome.NewCounts
+		}
+		for stop := range run.Boardings {
+			totals.Boardings[stop] += run.Boardings[stop]
+			totals.Alightings[stop] += run.Alightings[stop]
+		}
+		totals.Seats += run.Seats
+	}
+	return totals
+}
+
+// misplaced returns the share of one table's riders who'd have to move to make the other.
+func misplaced(table, other []float64) float64 {
+	var moved, riders float64
+	for at := range table {
+		moved += max(table[at]-other[at], 0)
+		riders += table[at]
+	}
+	return moved / riders
+}
+
+func TestAnOrdinaryMonthConverges(t *testing.T) {
+	for name, month := range map[string]simulation{
+		"quiet":                simulate(1, 1000, 25, 12, 0.9),
+		"busy":                 simulate(2, 1000, 25, 45, 0.9),
+		"full, of long trips":  simulate(3, 1000, 25, 200, 1),
+		"full, of short trips": simulate(4, 1000, 25, 200, 0.5),
+	} {
+		month.miscount(1)
+		table := slices.Clone(month.survey)
+		report, err := EstimatePeriod(month.runs, 2, table)
+		if err != nil || !report.Fit.Converged {
+			t.Fatalf("%s: got %+v, %v", name, report.Fit, err)
+		}
+		checkTable(t, usedTotals(t, month.runs, report), table)
+	}
+}
+
+// Adding up each run's rounded table would misplace about a fifth of the riders.
+func TestAMonthKeepsItsLightTripsEvenIfThePassesRunOut(t *testing.T) {
+	month := simulate(2, 1000, 25, 45, 0.9)
+	for _, passes := range []uint32{DefaultMaxPasses, 5} {
+		table := slices.Clone(month.trips)
+		report, err := EstimatePeriodWithin(month.runs, 0, table, passes)
+		if err != nil || report.Fit.Converged != (passes > 5) {
+			t.Fatalf("%d passes: got %+v, %v", passes, report.Fit, err)
+		}
+		checkTable(t, usedTotals(t, month.runs, report), table)
+		if share := misplaced(table, month.trips); share > 0.05 {
+			t.Errorf("%d passes: %.3f of the riders are misplaced", passes, share)
+		}
+	}
+}
+
+func TestGoroutinesMayShareAPeriodsRuns(t *testing.T) {
+	month := simulate(1, 30, 25, 45, 0.9)
+	month.miscount(1)
+	alone := slices.Clone(month.survey)
+	want, err := EstimatePeriod(month.runs, 1, alone)
+	if err != nil {
+		t.Fatal(err)
+	}
+
+	var group sync.WaitGroup
+	start := make(chan struct{})
+	for i := 0; i < 16; i++ {
+		group.Add(1)
+		go func() {
+			defer group.Done()
+			table := slices.Clone(month.survey)
+			<-start
+			report, err := EstimatePeriod(month.runs, 1, table)
+			if err != nil || !reflect.DeepEqual(report, want) || !slices.Equal(table, alone) {
+				t.Errorf("got %v, %v and %v, want %v and %v", report, err, table, want, alone)
+			}
+		}()
+	}
+	close(start)
+	group.Wait()
+}
+
+func BenchmarkEstimatePeriod(b *testing.B) {
+	for _, size := range []struct{ runs, stops int }{{1000, 25}, {12_000, 25}, {1000, 60}} {
+		month := simulate(1, size.runs, size.stops, 2*size.stops, 0.9)
+		b.Run(fmt.Sprint(size.runs, " runs of ", size.stops, " stops"), func(b *testing.B) {
+			for i := 0; i < b.N; i++ {
+				report, err := EstimatePeriod(month.runs, 0, slices.Clone(month.survey))
+				if err != nil {
+					b.Fatal(err)
+				}
+				b.ReportMetric(report.Fit.Gap, "gap")
+			}
+		})
+	}
+}
