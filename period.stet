@@ -23,7 +23,8 @@ pub fn estimate(runs: [Counts], edit table: [F64], stops: Size, max_passes: Pass
   var sums = Sums.new(stops)
   for run in runs { sums.add(run, table, runs.size, max_passes) }
 
-  proposal = sums.round(table)
+  is_unseen = table.map(weight => weight == 0.0)
+  proposal = rounding.round(sums.trips, is_unseen, sums.boardings, sums.alightings)
   is_settled = settling.is_settled(proposal, sums.boardings, sums.alightings)
   exits = if is_settled { proposal } else { settle_run_by_run(runs, table, stops, max_passes) }
   tables.write(edit table, exits)
@@ -35,8 +36,8 @@ pub fn estimate(runs: [Counts], edit table: [F64], stops: Size, max_passes: Pass
 }
 
 // Meets the counts when the rounded sums don't. Settling the totals could put a rider on a trip
-// that no bus had room for, so each run is settled by itself. It's asked for whatever brings the
-// table up to the rounded sums so far, which keeps the runs' rounding errors from adding up.
+// that no bus had room for, so each run is rounded and settled by itself. What that takes from a
+// trip is owed to it in the later runs, which keeps the errors from adding up.
 //
 // This fits the runs again, since keeping all of their tables would cost every period the memory.
 fn settle_run_by_run(
@@ -47,11 +48,19 @@ fn settle_run_by_run(
 ) -> List<List<Int>> {
   require survey.size == stops * stops
 
-  var sums = Sums.new(stops), exits = List.filled_by(stops, to => List.filled(to, 0))
+  is_unseen = survey.map(weight => weight == 0.0)
+  var exits = List.filled_by(stops, to => List.filled(to, 0)), owed = List.filled(survey.size, 0.0)
   for run in runs {
-    sums.add(run, survey, runs.size, max_passes)
-    wanted = minus(sums.round(survey), exits)
-    exits = plus(exits, settling.settle(wanted, run.boardings, run.alightings, run.seats))
+    var fitted = copy survey
+    _ = fitting.fit_as_one_of(runs.size, edit fitted, run.boardings, run.alightings, max_passes)
+    proposal = rounding.round(fitted, is_unseen, run.boardings, run.alightings, owed)
+    ridden = settling.settle(proposal, run.boardings, run.alightings, run.seats)
+    exits = plus(exits, ridden)
+    for to, column in ridden {
+      for from, riders in column {
+        owed[from * stops + to] += fitted[from * stops + to] - F64(riders)
+      }
+    }
   }
 
   exits
@@ -83,12 +92,6 @@ fn Sums.add(edit self, run: Counts, survey: [F64], runs: Size, max_passes: PassL
   }
 }
 
-fn Sums.round(self, survey: [F64]) -> List<List<Int>> {
-  require survey.size == @trips.size
-
-  rounding.round(@trips, survey.map(weight => weight == 0.0), @boardings, @alightings)
-}
-
 // It takes two million runs of four billion riders to reach the limit.
 fn add_riders(total: Int, count: Int) -> Int {
   if count > max_riders - total { panic("a stop has under 2^53 riders in a period") }
@@ -97,8 +100,4 @@ fn add_riders(total: Int, count: Int) -> Int {
 
 fn plus(a: [List<Int>], b: [List<Int>]) -> List<List<Int>> {
   List.filled_by(a.size, to => List.filled_by(to, from => a[to][from] + b[to][from]))
-}
-
-fn minus(a: [List<Int>], b: [List<Int>]) -> List<List<Int>> {
-  List.filled_by(a.size, to => List.filled_by(to, from => a[to][from] - b[to][from]))
 }

@@ -25,14 +25,19 @@ pub spec fn is_rounded(riders: Int, fitted: F64) -> Bool {
 // Returns the rounding that's nearest to the table among those that meet the counts, in the form
 // that `settle` takes. There's always one if the fit's gap is below one rider. Otherwise the result
 // may miss the counts.
+//
+// `owed` has the riders that earlier roundings took from each trip, if there were any. A trip
+// that's owed some is rounded up the sooner.
 pub fn round(
   table: [F64],
   is_unseen: [Bool],
   boardings: [Int],
   alightings: [Int],
+  owed: [F64] = [],
 ) -> List<List<Int>> {
   require boardings.size == alightings.size
   require table.size == boardings.size * boardings.size, is_unseen.size == table.size
+  require owed.is_empty() or owed.size == table.size
 
   claim result.size == boardings.size and is_triangular(result)
   claim every to, column in result {
@@ -64,7 +69,8 @@ pub fn round(
 
       fraction = table[at] - F64(riders)
       if fraction > 0.0 {
-        candidates.push(Candidate { from, to, cost: cost_of(fraction, is_unseen[at]) })
+        due = if owed.is_empty() { fraction } else { (fraction + owed[at]).clamp(0.0, 1.0) }
+        candidates.push(Candidate { from, to, cost: cost_of(due, is_unseen[at]) })
       }
     }
   }

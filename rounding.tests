@@ -55,6 +55,14 @@ test "one rider is kept off an unseen trip, even if every other rider has to mov
   expect every from in 0..half { exits[half + (from + 1) % half][from] == 1 }
 }
 
+test "a trip that's owed riders is rounded up, though its share is the smaller" {
+  table = table_of(4, [(0, 2, 0.75), (0, 3, 0.25), (1, 2, 0.25), (1, 3, 0.75)])
+  debt = each(0.2, 0.3, 40.0)
+  owed = table_of(4, [(0, 2, -debt), (0, 3, debt), (1, 2, debt), (1, 3, -debt)])
+  exits = round(table, List.filled(16, false), [1, 1, 0, 0], [0, 0, 1, 1], owed)
+  expect exits[2] == if debt > 0.25 { [0, 1] } else { [1, 0] }
+}
+
 test "a table can have more riders than any one bus" {
   many = each(1 << 32, 1 << 50)
   (light, heavy) = (F64(many) + 0.25, F64(many) + 0.75)

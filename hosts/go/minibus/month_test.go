@@ -139,6 +139,24 @@ func TestAMonthKeepsItsLightTripsEvenIfThePassesRunOut(t *testing.T) {
 	}
 }
 
+func TestANearlyFinishedMonthIsNearTheFinishedOne(t *testing.T) {
+	month := simulate(2, 1000, 25, 45, 0.9)
+	finished := slices.Clone(month.survey)
+	if _, err := EstimatePeriod(month.runs, 0, finished); err != nil {
+		t.Fatal(err)
+	}
+	for _, passes := range []uint32{100, 200, 1000} {
+		table := slices.Clone(month.survey)
+		report, err := EstimatePeriodWithin(month.runs, 0, table, passes)
+		if err != nil || report.Fit.Converged {
+			t.Fatalf("%d passes: got %+v, %v", passes, report.Fit, err)
+		}
+		if share := misplaced(table, finished); share > 0.01 {
+			t.Errorf("%d passes: %.3f of the riders are on other trips", passes, share)
+		}
+	}
+}
+
 func TestGoroutinesMayShareAPeriodsRuns(t *testing.T) {
 	month := simulate(1, 30, 25, 45, 0.9)
 	month.miscount(1)
