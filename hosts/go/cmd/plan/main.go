@@ -1,7 +1,9 @@
-// Plan reads one run of a route as JSON from standard input, and prints who rode from where to where.
+// Plan reads one run of a route, or a period of many, as JSON from standard input, and prints who
+// rode from where to where.
 package main
 
 import (
+	"bytes"
 	"encoding/json"
 	"errors"
 	"fmt"
@@ -33,19 +35,44 @@ func main() {
 }
 
 func plan(input io.Reader, output, warnings io.Writer) error {
+	var peeked bytes.Buffer
+	planner := planRun
+	if isPeriod(io.TeeReader(input, &peeked)) {
+		planner = planPeriod
+	}
+	return planner(io.MultiReader(&peeked, input), output, warnings)
+}
+
+func planRun(input io.Reader, output, warnings io.Writer) error {
 	run, err := readRoute(input)
 	if err != nil {
 		return fmt.Errorf("can't read the route: %w", err)
 	}
+	table, err := surveyOf(run.Stops)
+	if err != nil {
+		return err
+	}
 
 	counts := minibus.Counts{Seats: *run.Seats}
-	var table []float64
 	for _, stop := range run.Stops {
-		if len(stop.Survey) != len(run.Stops) {
-			return fmt.Errorf("at %s, the survey needs %d weights", stop.Name, len(run.Stops))
-		}
 		counts.Boardings = append(counts.Boardings, *stop.On)
 		counts.Alightings = append(counts.Alightings, *stop.Off)
+	}
+
+	fit, err := minibus.Estimate(counts, table)
+	if err != nil {
+		return withNames(err, run.Stops)
+	}
+	warnIfUnfinished(warnings, fit)
+	return printTrips(output, run.Stops, table)
+}
+
+func surveyOf(stops []stop) ([]float64, error) {
+	var table []float64
+	for _, stop := range stops {
+		if len(stop.Survey) != len(stops) {
+			return nil, fmt.Errorf("at %s, the survey needs %d weights", stop.Name, len(stops))
+		}
 		for _, weight := range stop.Survey {
 			if weight == nil {
 				// The library refuses this on a forward trip, and ignores it on any other.
@@ -55,29 +82,35 @@ func plan(input io.Reader, output, warnings io.Writer) error {
 			}
 		}
 	}
+	return table, nil
+}
 
-	fit, err := minibus.Estimate(counts, table)
-	if err != nil {
-		return withNames(err, run.Stops)
-	}
+func warnIfUnfinished(warnings io.Writer, fit minibus.Fit) {
 	if !fit.Converged {
 		fmt.Fprintf(warnings, "plan: the fit stopped %.2f riders short, so the survey is followed loosely\n", fit.Gap)
 	}
-	return printTrips(output, run.Stops, table)
 }
 
 // readRoute reads all of the input, which has to be one complete route.
 func readRoute(input io.Reader) (route, error) {
 	var run route
-	decoder := json.NewDecoder(input)
-	decoder.DisallowUnknownFields()
-	if err := decoder.Decode(&run); err != nil {
+	if err := decodeAll(input, &run); err != nil {
 		return route{}, err
 	}
-	if _, err := decoder.Token(); err != io.EOF {
-		return route{}, errors.New("more input follows it")
-	}
 	return run, run.checkComplete()
+}
+
+// decodeAll reads one JSON value, and refuses an unknown field or anything after the value.
+func decodeAll(input io.Reader, value any) error {
+	decoder := json.NewDecoder(input)
+	decoder.DisallowUnknownFields()
+	if err := decoder.Decode(value); err != nil {
+		return err
+	}
+	if _, err := decoder.Token(); err != io.EOF {
+		return errors.New("more input follows it")
+	}
+	return nil
 }
 
 // checkComplete returns an error for the first field that's null or absent.

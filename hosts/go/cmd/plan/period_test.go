@@ -1,0 +1,150 @@
+package main
+
+import (
+	_ "embed"
+	"encoding/json"
+	"fmt"
+	"maps"
+	"strings"
+	"testing"
+)
+
+//go:embed morning.json
+var morning string
+
+func TestTheSamplePeriod(t *testing.T) {
+	want := outcome{
+		stdout: `From       To        Riders
+Choi Hung  Ho Chung  6
+Choi Hung  Sai Kung  2
+Ho Chung   Sai Kung  4
+`,
+		stderr: `plan: run 07:10 was mended by 1: at Ho Chung, more riders get off than were aboard
+plan: run 07:20 was set aside: at Choi Hung, the bus leaves with more riders than seats
+plan: 1 run was used as it was, 1 mended and 1 set aside
+`,
+	}
+	if got := runCommand(t, morning); got != want {
+		t.Errorf("got %#v, want %#v", got, want)
+	}
+}
+
+func TestAnAbsentAllowanceIsZero(t *testing.T) {
+	got := runCommand(t, strings.Replace(morning, `"allowance": 1,`, "", 1))
+	want := runCommand(t, strings.Replace(morning, `"allowance": 1`, `"allowance": 0`, 1))
+	if got != want || got.code != 0 || !strings.HasSuffix(got.stderr, "0 mended and 2 set aside\n") {
+		t.Errorf("got %#v, want %#v", got, want)
+	}
+}
+
+func TestAPeriodWithNoRunUsedDoesNotFail(t *testing.T) {
+	const stops = `"stops": [{"name": "A", "survey": [0, 1]}, {"name": "B", "survey": [0, 0]}]`
+	for runs, stderr := range map[string]string{
+		``: "plan: 0 runs were used as they were, 0 mended and 0 set aside\n",
+		`{"name": "X", "seats": 19, "on": [-1, 0], "off": [0, 0]}`: "plan: run X was set aside: at A, a count is negative\n" +
+			"plan: 0 runs were used as they were, 0 mended and 1 set aside\n",
+	} {
+		got := runCommand(t, `{"allowance": 9, `+stops+`, "runs": [`+runs+`]}`)
+		if want := (outcome{stdout: "From  To  Riders\n", stderr: stderr}); got != want {
+			t.Errorf("got %#v, want %#v", got, want)
+		}
+	}
+}
+
+// This is slowRoute with 2,000 riders, as a period.
+func TestAnUnfinishedPeriodHasAWarningBeforeItsLastLine(t *testing.T) {
+	got := runCommand(t, `{"stops": [
+		{"name": "A", "survey": [0, 0, 1, 0]}, {"name": "B", "survey": [0, 0, 1, 1]},
+		{"name": "C", "survey": [0, 0, 0, 0]}, {"name": "D", "survey": [0, 0, 0, 0]}],
+		"runs": [{"name": "X", "seats": 4000, "on": [2000, 2000, 0, 0], "off": [0, 0, 2000, 2000]}]}`)
+	want := runCommand(t, slowRoute("2000"))
+	want.stderr += "plan: 1 run was used as it was, 0 mended and 0 set aside\n"
+	if got != want {
+		t.Errorf("got %#v, want %#v", got, want)
+	}
+}
+
+func TestAPeriodsRefusals(t *testing.T) {
+	const unread = "can't read the period: "
+	for _, test := range []struct{ old, new, want string }{
+		{`"allowance": 1`, `"allowance": -1`, unread + `"allowance" is negative`},
+		{`"allowance": 1`, `"seats": 19`, unread + `json: unknown field "seats"`},
+		{`"Ho Chung",`, `"Ho Chung", "on": 2,`, unread + `json: unknown field "on"`},
+		{`[3, 2, 0]`, `[3, 2]`, unread + `in run 07:10, "on" needs 3 counts`},
+		{`[0, 4, 2]`, `[0, 4, 2, null]`, unread + `in run 07:10, "off" needs 3 counts`},
+		{`[0, 4, 2]`, `[0, null, 2]`, unread + `in run 07:10, at Ho Chung, "off" is missing`},
+		{"]\n}", "]\n} {}", unread + "more input follows it"},
+		{`[0, 0, 1]`, `[0, 1]`, "at Ho Chung, the survey needs 3 weights"},
+		{`[0, 1, 1]`, `[0, 1, -1]`, "the survey's weight from Choi Hung to Sai Kung is negative"},
+		{`[0, 1, 1]`, `[0, 1, null]`, "the survey's weight from Choi Hung to Sai Kung is missing"},
+	} {
+		got := runCommand(t, strings.Replace(morning, test.old, test.new, 1))
+		if want := (outcome{stderr: "plan: " + test.want + "\n", code: 1}); got != want {
+			t.Errorf("got %#v, want %#v", got, want)
+		}
+	}
+}
+
+func TestASingleRunTakesNoAllowance(t *testing.T) {
+	got := runCommand(t, strings.Replace(saiKung, `"seats": 19`, `"seats": 18, "allowance": 9`, 1))
+	want := outcome{stderr: "plan: can't read the route: json: unknown field \"allowance\"\n", code: 1}
+	if got != want {
+		t.Errorf("got %#v, want %#v", got, want)
+	}
+}
+
+// Each value in the sample is lost in turn, so this covers any field that's added to it.
+func TestNoMissingValueOfAPeriodIsGuessed(t *testing.T) {
+	var period map[string]any
+	if err := json.Unmarshal([]byte(morning), &period); err != nil {
+		t.Fatal(err)
+	}
+	expect := func(want string) {
+		t.Helper()
+		input, err := json.Marshal(period)
+		if err != nil {
+			t.Fatal(err)
+		}
+		var output strings.Builder
+		err = plan(strings.NewReader(string(input)), &output, &output)
+		if got := fmt.Sprint(output.String(), err); got != "can't read the period: "+want {
+			t.Errorf("got %q, want %q", got, want)
+		}
+	}
+	loseEachField := func(record map[string]any, kind, place string) {
+		for field, value := range maps.Clone(record) {
+			want := fmt.Sprintf("%s%q is missing", place, field)
+			if field == "name" {
+				want = fmt.Sprintf(`a %s has no "name"`, kind)
+			}
+			record[field] = nil
+			expect(want)
+			if field != "allowance" {
+				delete(record, field)
+				expect(want)
+			}
+			record[field] = value
+		}
+	}
+
+	loseEachField(period, "period", "")
+	var names []any
+	for _, each := range period["stops"].([]any) {
+		stop := each.(map[string]any)
+		names = append(names, stop["name"])
+		loseEachField(stop, "stop", fmt.Sprintf("at %s, ", stop["name"]))
+	}
+	for _, each := range period["runs"].([]any) {
+		run := each.(map[string]any)
+		place := fmt.Sprintf("in run %s, ", run["name"])
+		loseEachField(run, "run", place)
+		for _, field := range []string{"on", "off"} {
+			counts := run[field].([]any)
+			for at, count := range counts {
+				counts[at] = nil
+				expect(fmt.Sprintf("%sat %s, %q is missing", place, names[at], field))
+				counts[at] = count
+			}
+		}
+	}
+}
