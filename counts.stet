@@ -34,6 +34,12 @@ pub spec fn are_possible(boardings: [Int], alightings: [Int], seats: Int) -> Boo
     and every stop in 0..boardings.size { reason_at(boardings, alightings, seats, stop) is none }
 }
 
+pub spec fn Counts.is_possible(self) -> Bool { are_possible(@boardings, @alightings, @seats) }
+
+pub spec fn Counts.has_stops(self, stops: Int) -> Bool {
+  @boardings.size == stops and @alightings.size == stops
+}
+
 // Whether anyone is still aboard once a stop's riders have got off.
 pub spec fn has_riders_staying(boardings: [Int], alightings: [Int], stop: Int) -> Bool {
   0 <= stop < boardings.size == alightings.size

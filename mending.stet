@@ -1,14 +1,83 @@
 // Decides whether a period uses a run as it was counted, mends it or sets it aside.
 
-import ./counts { Counts, Fault, first_fault }
+import ./counts { Counts, Fault, first_fault, load_before, reason_at }
 
 // The fault is that of the run as it was counted. The size is the sum of the changes, up or down.
 pub data Mend { fault: Fault, counts: Counts, size: u64 }
 
 pub type Outcome = as_counted | mended(Mend) | set_aside(Fault)
 
+// Whether the two are counts for the same bus on the same route.
+pub spec fn are_comparable(run: Counts, other: Counts) -> Bool {
+  run.has_stops(run.boardings.size)
+    and other.has_stops(run.boardings.size)
+    and other.seats == run.seats
+}
+
+// The sum of the changes to the run's counts, up or down, at the first few stops.
+spec fn change_before(run: Counts, boardings: [Int], alightings: [Int], end: Int) -> Int {
+  require 0 <= end <= boardings.size == alightings.size
+  require boardings.size <= run.boardings.size == run.alightings.size
+
+  range_list(0, end).sum(stop => {
+    (run.boardings[stop] - boardings[stop]).abs() + (run.alightings[stop] - alightings[stop]).abs()
+  })
+}
+
+spec fn change_between(run: Counts, other: Counts) -> Int {
+  require are_comparable(run, other)
+
+  change_before(run, other.boardings, other.alightings, run.boardings.size)
+}
+
+// Whether changing the run's counts by this many heads could make them possible.
+pub spec fn can_mend(run: Counts, heads: Int) -> Bool {
+  any other: Counts {
+    are_comparable(run, other) and other.is_possible() and change_between(run, other) <= heads
+  }
+}
+
+pub spec fn has_negative(run: Counts) -> Bool {
+  (any on in run.boardings { on < 0 }) or (any off in run.alightings { off < 0 })
+}
+
+// The rule for a mend, at one stop.
+spec fn is_cut_at(run: Counts, boardings: [Int], alightings: [Int], stop: Int) -> Bool {
+  require 0 <= stop < boardings.size == alightings.size
+  require boardings.size <= run.boardings.size == run.alightings.size
+
+  aboard = load_before(boardings, alightings, stop)
+  (on, off) = (boardings[stop], alightings[stop])
+  if stop == run.boardings.size - 1 { return off == aboard and on == 0 }
+  off == min(run.alightings[stop], aboard)
+    and on == min(run.boardings[stop], run.seats - (aboard - off))
+}
+
+spec fn is_mend_of(run: Counts, mended: Counts) -> Bool {
+  are_comparable(run, mended) and every stop in 0..run.boardings.size {
+    is_cut_at(run, mended.boardings, mended.alightings, stop)
+  }
+}
+
+pub spec fn Outcome.is_right(self, run: Counts, allowance: Int) -> Bool {
+  match self {
+    :as_counted => run.is_possible()
+    :mended(change) => change.fault.is_first(run.boardings, run.alightings, run.seats)
+      and not has_negative(run)
+      and is_mend_of(run, change.counts)
+      and change.counts.is_possible()
+      and change.size == change_between(run, change.counts) <= allowance
+      and not can_mend(run, Int(change.size) - 1)
+    :set_aside(fault) => fault.is_first(run.boardings, run.alightings, run.seats)
+      and (has_negative(run) or not can_mend(run, allowance))
+  }
+}
+
 pub fn outcome_of(run: Counts, allowance: u64) -> Outcome {
   require run.boardings.size == run.alightings.size
+
+  claim result.is_right(run, allowance)
+  claim (result is :as_counted) == run.is_possible()
 
   fault = first_fault(run.boardings, run.alightings, run.seats) else return :as_counted
 
@@ -43,8 +112,21 @@ pub fn used_counts(runs: [Counts], outcomes: [Outcome]) -> List<Counts> {
 fn mend(run: Counts) -> (Counts, i128) {
   require run.boardings.size == run.alightings.size
 
+  proved require not has_negative(run)
+
+  claim is_mend_of(run, result.0) and result.0.is_possible()
+  claim result.1 == change_between(run, result.0) >= 0
+  claim not can_mend(run, result.1 - 1)
+
   var boardings = List<Int>(), alightings = List<Int>(), load = 0, size: i128 = 0
   for stop in 0..run.boardings.size {
+    invariant boardings.size == alightings.size == stop
+    invariant 0 <= load <= run.seats and load == load_before(boardings, alightings, stop)
+    invariant every done in 0..stop { is_cut_at(run, boardings, alightings, done) }
+    invariant every done in 0..stop { boardings[done] >= 0 and alightings[done] >= 0 }
+    invariant size == change_before(run, boardings, alightings, stop)
+      and 0 <= size <= stop * (1 << 64)
+
     is_last = stop == run.boardings.size - 1
     off = if is_last { load } else { min(run.alightings[stop], load) }
     load -= off
@@ -57,5 +139,34 @@ fn mend(run: Counts) -> (Counts, i128) {
     size += (run.alightings[stop] - off).abs()
   }
 
-  (Counts { boardings, alightings, seats: run.seats }, size)
+  mended = Counts { boardings, alightings, seats: run.seats }
+  prove every other: Counts {
+    if are_comparable(run, other) and other.is_possible() { change_between(run, other) >= size }
+  } by {
+    if are_comparable(run, other) and other.is_possible() {
+      never_behind(run, mended, other, run.boardings.size)
+    }
+  }
+
+  (mended, size)
+}
+
+// Any other possible counts have changed as much as the mend has, and as much again as their load
+// differs from the mend's. So changing a count early never saves anything.
+proof fn never_behind(run: Counts, mended: Counts, other: Counts, end: Int) {
+  require is_mend_of(run, mended), not has_negative(run)
+  require are_comparable(run, other), other.is_possible(), 0 <= end <= run.boardings.size
+
+  spec load = load_before(mended.boardings, mended.alightings, end)
+
+  claim 0 <= load <= run.seats
+  claim change_before(run, other.boardings, other.alightings, end)
+    >= change_before(run, mended.boardings, mended.alightings, end)
+      + (load_before(other.boardings, other.alightings, end) - load).abs()
+
+  if end > 0 {
+    never_behind(run, mended, other, end - 1)
+    prove is_cut_at(run, mended.boardings, mended.alightings, end - 1)
+    prove reason_at(other.boardings, other.alightings, run.seats, end - 1) is none
+  }
 }
