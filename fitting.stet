@@ -78,9 +78,14 @@ pub fn fit_as_one_of(
 
   proved require is_survey(table, boardings.size)
 
+  claim terminates
+  claim 1 <= result.passes <= max_passes
+
   start = fit(edit table, boardings, alightings, max_passes)
   var passes = start.passes, gap = start.gap, momentum = List.filled(boardings.size, 1.0)
   while gap > tolerance / F64(runs) and passes < max_passes {
+    decreases max_passes - passes
+
     scale_with_momentum(edit table, edit momentum, boardings, alightings)
     passes += 1
     gap = gap_between(boardings, row_totals(table, boardings.size))

@@ -92,8 +92,18 @@ pub fn outcome_of(run: Counts, allowance: u64) -> Outcome {
 }
 
 // The counts that go into the table, in order.
+pub spec fn used_of(runs: [Counts], outcomes: [Outcome]) -> [Counts] {
+  range_list(0, min(runs.size, outcomes.size)).filter_map(at => match outcomes[at] {
+    :as_counted => runs[at]
+    :mended(change) => change.counts
+    :set_aside(_) => none
+  })
+}
+
 pub fn used_counts(runs: [Counts], outcomes: [Outcome]) -> List<Counts> {
   require runs.size == outcomes.size
+
+  claim result == used_of(runs, outcomes)
 
   var used = List<Counts>()
   for at, outcome in outcomes {

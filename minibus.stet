@@ -88,6 +88,37 @@ export fn estimate_period(
   edit table: [F64],
   max_passes: PassLimit = default_max_passes,
 ) -> Report fails PeriodRefusal {
+  spec size = table.size.isqrt()
+  spec is_square = size * size == table.size
+  spec sizes_agree = is_square and every run in runs { run.has_stops(size) }
+
+  claim succeeds == (sizes_agree and tables.is_survey(old table, size))
+  claim if succeeds {
+    result.outcomes.size == runs.size and every at, outcome in result.outcomes {
+      outcome.is_right(runs[at], allowance) and (outcome is :as_counted) == runs[at].is_possible()
+    }
+  }
+
+  claim if succeeds {
+    period.is_table_of(table, mending.used_of(runs, result.outcomes), size)
+  }
+
+  claim if succeeds { result.fit.passes <= max_passes }
+  claim if succeeds and result.fit.is_converged {
+    sums = period.sums_of(mending.used_counts(runs, result.outcomes), old table, size, max_passes)
+    result.fit.gap <= 0.01 and tables.is_rounding_of(table, sums.trips, size)
+  }
+
+  claim if fails { identical(table, old table) }
+  claim if fails :wrong_size(at) {
+    at < runs.size
+      and not (is_square and runs[at].has_stops(size))
+      and every run in runs[..at] { is_square and run.has_stops(size) }
+  }
+
+  claim (fails :not_square) == (runs.is_empty() and not is_square)
+  claim if fails :bad_weight(trip) { sizes_agree and trip.has_bad_weight(old table, size) }
+
   stops = table.size.isqrt()
   for at, run in runs {
     if stops * stops != table.size or run.boardings.size != stops or run.alightings.size != stops {

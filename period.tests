@@ -1,5 +1,5 @@
 import ./minibus
-import ./model { can_improve, could_ride, gap_of, plain_fit }
+import ./model { can_improve, gap_of, plain_fit }
 import ./runs { Crowd, Party, RealStops, Run, Stops, bus, real_run, rough_survey, run_of, table_of }
 
 fn counts_of(run: Run) -> Counts { bus(run.boardings, run.alightings, u32.max_value()) }
@@ -11,7 +11,7 @@ fn expect_ridden(table: [F64], runs: [Run], stops: Size) {
     (from, to) = (at / stops, at % stops)
     riders = cell.to_int() else panic("{cell} riders")
     expect F64(riders) == cell and riders >= 0
-    expect riders == 0 or runs.any(run => could_ride(run, from, to))
+    expect riders == 0 or runs.any(run => model.could_ride(run, from, to))
     on[from] += riders
     off[to] += riders
   }

@@ -5,7 +5,7 @@
 // The tables here are lists of `exits`, where `exits[to][from]` riders go from one stop to another.
 // Each stop's list only has room for the stops before it.
 
-import ./counts { are_possible, load_before, reason_at }
+import ./counts { are_possible, could_ride, has_riders_staying, load_before, reason_at }
 
 pub spec fn is_triangular(exits: [List<Int>]) -> Bool {
   every to, column in exits { column.size == to }
@@ -31,10 +31,30 @@ pub fn is_settled(proposal: [List<Int>], boardings: [Int], alightings: [Int]) ->
 
   proved require is_triangular(proposal)
 
+  claim result == meets_counts(proposal, boardings, alightings)
+
   var boarded = List<i128>()
   for to, column in proposal {
+    invariant boarded.size == to
+    invariant every from, total in boarded {
+      total == riders_from(proposal[..to], from) and 0 <= total <= to * (1 << 63)
+    }
+
+    invariant every done in 0..to {
+      proposal[done].sum() == alightings[done] and every riders in proposal[done] { riders >= 0 }
+    }
+
     var alighted: i128 = 0
     for from, riders in column {
+      invariant boarded.size == to
+        and alighted == column[..from].sum()
+        and 0 <= alighted <= from * (1 << 63)
+      invariant every done in 0..from { column[done] >= 0 }
+      invariant every at, total in boarded {
+        total == riders_from(proposal[..to], at) + (if at < from { column[at] } else { 0 })
+          and 0 <= total <= (if at < from { to + 1 } else { to }) * (1 << 63)
+      }
+
       if riders < 0 { return false }
       boarded[from] += riders
       alighted += riders
@@ -61,6 +81,12 @@ pub fn settle(
     every riders in column { riders <= seats }
   }
 
+  claim every to, column in result {
+    every from, riders in column {
+      if riders > 0 { could_ride(boardings, alightings, from, to) }
+    }
+  }
+
   claim if meets_counts(proposal, boardings, alightings) { result == proposal }
 
   var exits = List<List<Int>>(), aboard = List<Int>()  // The riders aboard, by where they got on.
@@ -75,6 +101,19 @@ pub fn settle(
     invariant every to, column in exits { column.sum() == alightings[to] }
     invariant every column in exits {
       every riders in column { 0 <= riders <= seats }
+    }
+
+    invariant every from, riders in aboard {
+      if riders > 0 {
+        boardings[from] > 0
+          and every passed in from + 1..stop { has_riders_staying(boardings, alightings, passed) }
+      }
+    }
+
+    invariant every to, column in exits {
+      every from, riders in column {
+        if riders > 0 { could_ride(boardings, alightings, from, to) }
+      }
     }
 
     invariant if meets_counts(proposal, boardings, alightings) { exits == proposal[..stop] }
