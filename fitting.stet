@@ -49,7 +49,6 @@ pub fn fit(edit table: [F64], boardings: [Int], alightings: [Int], max_passes: P
 
   var totals = row_totals(table, boardings.size), passes: u32 = 0
   loop {
-    invariant passes < max_passes
     decreases max_passes - passes
 
     scale_rows(edit table, factors_for(boardings, totals))

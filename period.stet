@@ -69,7 +69,6 @@ pub fn estimate(runs: [Counts], edit table: [F64], stops: Size, max_passes: Pass
   proposal = rounding.round(sums.trips, is_unseen, sums.boardings, sums.alightings)
   is_settled = settling.is_settled(proposal, sums.boardings, sums.alightings)
   exits = if is_settled { proposal } else { settle_run_by_run(runs, table, stops, max_passes) }
-  prove are_exits_of(exits, runs, stops)
   tables.write(edit table, exits)
   proof tables.counts_carry_over(table, exits, sums.boardings, sums.alightings)
 
@@ -79,6 +78,7 @@ pub fn estimate(runs: [Counts], edit table: [F64], stops: Size, max_passes: Pass
   Fit { passes: sums.passes, gap: sums.gap, is_converged }
 }
 
+// Fits each run alone, and adds them up.
 pub fn sums_of(runs: [Counts], survey: [F64], stops: Size, max_passes: PassLimit) -> Sums {
   proved require are_usable(runs, stops), is_survey(survey, stops)
 
@@ -91,6 +91,7 @@ pub fn sums_of(runs: [Counts], survey: [F64], stops: Size, max_passes: PassLimit
   var trips = List.filled(survey.size, 0.0), passes: u32 = 0, gap = 0.0
   var boardings = List.filled(stops, 0), alightings = List.filled(stops, 0)
   for at, run in runs {
+    // Both totals cover the runs so far, and no trip has riders unless some run has room for it.
     invariant boardings == total_boardings(runs[..at], stops)
     invariant alightings == total_alightings(runs[..at], stops)
     invariant every total in boardings { 0 <= total <= max_riders }

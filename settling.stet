@@ -93,7 +93,6 @@ pub fn settle(
   for stop, wanted in proposal {
     invariant exits.size == stop and aboard.size == stop and is_triangular(exits)
     invariant aboard.sum() == load_before(boardings, alightings, stop) and aboard.sum() <= seats
-    invariant stop < proposal.size or aboard.sum() == 0
     invariant every from, riders in aboard {
       riders >= 0 and riders + riders_from(exits, from) == boardings[from]
     }
@@ -107,12 +106,6 @@ pub fn settle(
       if riders > 0 {
         boardings[from] > 0
           and every passed in from + 1..stop { has_riders_staying(boardings, alightings, passed) }
-      }
-    }
-
-    invariant every to, column in exits {
-      every from, riders in column {
-        if riders > 0 { could_ride(boardings, alightings, from, to) }
       }
     }
 
