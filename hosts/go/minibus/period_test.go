@@ -108,6 +108,21 @@ func TestAPeriodMayHaveNoRunsOrNoStops(t *testing.T) {
 	}
 }
 
+// Each run is fitted exactly, but floats can't add up hundreds of trillions to the nearest rider.
+func TestSumsThatLoseRidersAreNotCalledConverged(t *testing.T) {
+	const riders, runs = math.MaxInt32, 100_000
+	run := Counts{[]int64{riders, riders, 0, 0}, []int64{0, 0, riders, riders}, math.MaxUint32}
+	table := repeated(1.0, 16)
+	table[2] = 7
+	report, err := EstimatePeriod(repeated(run, runs), 0, table)
+	if err != nil || report.Fit.Gap > 0.01 || report.Fit.Converged {
+		t.Errorf("got %+v, %v", report.Fit, err)
+	}
+	if table[2]+table[3] != riders*runs || table[2] != table[7] || table[3] != table[6] {
+		t.Errorf("the totals are missed by %v", table)
+	}
+}
+
 func TestAPeriodIsCountedExactlyOrNotAtAll(t *testing.T) {
 	const most = math.MaxUint32
 	runs := repeated(Counts{[]int64{most, 0}, []int64{0, most}, most}, 1<<21+1)
