@@ -1,8 +1,9 @@
 # Notes
 
 ## Open questions about the spec
-- **Is `"allowance": null` an absent allowance?** We take it as a lost value, and `plan` refuses it
-  like any other null. Only an allowance that's left out is 0.
+- **What if the trusted boardings are themselves impossible?** No change to the alightings helps a
+  run where someone boards at the last stop, or more board at one stop than the bus has seats. We
+  set it aside, whatever the allowance, so all of its fares are missing from the table.
 
 ## Rules that must always hold
 1. The trips from each stop add up to exactly its boardings, and those to it to its alightings. For
@@ -20,6 +21,8 @@
 9. Every mend is reported, is within my allowance and gives possible counts, and no smaller change
    would have done so. A run with a negative count anywhere is always set aside.
 10. A period of one possible run gives the same table as that run alone.
+11. If I trust a period's boardings, a mend changes only alightings, and each row adds up to exactly
+    the boardings that I gave for the used runs. They aren't trusted unless I say so.
 
 ## Other rules
 - At each stop, riders get off before others get on, so a full bus can swap all of its riders.
@@ -34,5 +37,6 @@
 - If several inputs are bad, sizes are reported first, then a single run's counts, then weights.
 - A period's weights are checked even if no run is used. If its survey isn't square, no run fits it,
   so the first is named, and with no runs it's refused all the same.
-- `plan` takes its input for a period if it has `"runs"`, or has `"allowance"` and no `"seats"`.
+- `plan` takes its input for a period if it has `"runs"`, or if it has `"allowance"` or
+  `"trust_boardings"` and no `"seats"`. A single run with either of those two is refused.
 - The same inputs always give the same table. A tie in rounding may go to either trip.
