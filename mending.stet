@@ -30,10 +30,14 @@ spec fn change_between(run: Counts, other: Counts) -> Int {
   change_before(run, other.boardings, other.alightings, run.boardings.size)
 }
 
-// Whether changing the run's counts by this many heads could make them possible.
-pub spec fn can_mend(run: Counts, heads: Int) -> Bool {
+// Whether changing the run's counts by this many heads could make them possible. Trusted boardings
+// can't be changed.
+pub spec fn can_mend(run: Counts, heads: Int, trusts_boardings: Bool) -> Bool {
   any other: Counts {
-    are_comparable(run, other) and other.is_possible() and change_between(run, other) <= heads
+    are_comparable(run, other)
+      and other.is_possible()
+      and change_between(run, other) <= heads
+      and (if trusts_boardings { other.boardings == run.boardings })
   }
 }
 
@@ -42,41 +46,53 @@ pub spec fn has_negative(run: Counts) -> Bool {
 }
 
 // The rule for a mend, at one stop.
-spec fn is_cut_at(run: Counts, boardings: [Int], alightings: [Int], stop: Int) -> Bool {
+spec fn is_mended_at(
+  run: Counts,
+  boardings: [Int],
+  alightings: [Int],
+  stop: Int,
+  trusts_boardings: Bool,
+) -> Bool {
   require 0 <= stop < boardings.size == alightings.size
   require boardings.size <= run.boardings.size == run.alightings.size
 
   aboard = load_before(boardings, alightings, stop)
   (on, off) = (boardings[stop], alightings[stop])
   if stop == run.boardings.size - 1 { return off == aboard and on == 0 }
-  off == min(run.alightings[stop], aboard)
-    and on == min(run.boardings[stop], run.seats - (aboard - off))
+  cut = min(run.alightings[stop], aboard)
+  if trusts_boardings {
+    excess = max(aboard - cut + on - run.seats, 0)
+    return off == cut + excess and on == run.boardings[stop]
+  }
+
+  off == cut and on == min(run.boardings[stop], run.seats - (aboard - off))
 }
 
-spec fn is_mend_of(run: Counts, mended: Counts) -> Bool {
+spec fn is_mend_of(run: Counts, mended: Counts, trusts_boardings: Bool) -> Bool {
   are_comparable(run, mended) and every stop in 0..run.boardings.size {
-    is_cut_at(run, mended.boardings, mended.alightings, stop)
+    is_mended_at(run, mended.boardings, mended.alightings, stop, trusts_boardings)
   }
 }
 
-pub spec fn Outcome.is_right(self, run: Counts, allowance: Int) -> Bool {
+pub spec fn Outcome.is_right(self, run: Counts, allowance: Int, trusts_boardings: Bool) -> Bool {
   match self {
     :as_counted => run.is_possible()
     :mended(change) => change.fault.is_first(run.boardings, run.alightings, run.seats)
       and not has_negative(run)
-      and is_mend_of(run, change.counts)
+      and is_mend_of(run, change.counts, trusts_boardings)
+      and (if trusts_boardings { change.counts.boardings == run.boardings })
       and change.counts.is_possible()
       and change.size == change_between(run, change.counts) <= allowance
-      and not can_mend(run, Int(change.size) - 1)
+      and not can_mend(run, Int(change.size) - 1, trusts_boardings: false)
     :set_aside(fault) => fault.is_first(run.boardings, run.alightings, run.seats)
-      and (has_negative(run) or not can_mend(run, allowance))
+      and (has_negative(run) or not can_mend(run, allowance, trusts_boardings))
   }
 }
 
-pub fn outcome_of(run: Counts, allowance: u64) -> Outcome {
+pub fn outcome_of(run: Counts, allowance: u64, trusts_boardings: Bool = false) -> Outcome {
   require run.boardings.size == run.alightings.size
 
-  claim result.is_right(run, allowance)
+  claim result.is_right(run, allowance, trusts_boardings)
   claim (result is :as_counted) == run.is_possible()
 
   fault = first_fault(run.boardings, run.alightings, run.seats) else return :as_counted
@@ -86,7 +102,9 @@ pub fn outcome_of(run: Counts, allowance: u64) -> Outcome {
     return :set_aside(fault)
   }
 
-  (mended, size) = mend(run)
+  if trusts_boardings and not can_all_board(run) { return :set_aside(fault) }
+
+  (mended, size) = mend(run, trusts_boardings)
   if size > allowance { return :set_aside(fault) }
   :mended(Mend { fault, counts: mended, size: u64(size) })
 }
@@ -117,28 +135,42 @@ pub fn used_counts(runs: [Counts], outcomes: [Outcome]) -> List<Counts> {
   used
 }
 
+// Whether any alightings could go with the run's boardings. Even an empty bus has only so many
+// seats, and someone who boards at the last stop has nowhere to get off.
+fn can_all_board(run: Counts) -> Bool {
+  run.boardings.all(on => on <= run.seats) and (run.boardings.last() else 0) == 0
+}
+
 // Returns possible counts, and how far they are from the run's. A count is changed only when the
 // bus forces it, and by no more than it has to be.
-fn mend(run: Counts) -> (Counts, i128) {
+fn mend(run: Counts, trusts_boardings: Bool) -> (Counts, i128) {
   require run.boardings.size == run.alightings.size
 
   proved require not has_negative(run)
+  proved require if trusts_boardings { can_all_board(run) }
 
-  claim is_mend_of(run, result.0) and result.0.is_possible()
+  claim is_mend_of(run, result.0, trusts_boardings) and result.0.is_possible()
+  claim if trusts_boardings { result.0.boardings == run.boardings }
   claim result.1 == change_between(run, result.0) >= 0
-  claim not can_mend(run, result.1 - 1)
+  claim not can_mend(run, result.1 - 1, trusts_boardings: false)
 
   var boardings = List<Int>(), alightings = List<Int>(), load = 0, size: i128 = 0
   for stop in 0..run.boardings.size {
     invariant boardings.size == alightings.size == stop
     invariant 0 <= load <= run.seats and load == load_before(boardings, alightings, stop)
-    invariant every done in 0..stop { is_cut_at(run, boardings, alightings, done) }
+    invariant every done in 0..stop {
+      is_mended_at(run, boardings, alightings, done, trusts_boardings)
+    }
+
     invariant every done in 0..stop { boardings[done] >= 0 and alightings[done] >= 0 }
     invariant size == change_before(run, boardings, alightings, stop)
       and 0 <= size <= stop * (1 << 64)
 
     is_last = stop == run.boardings.size - 1
-    off = if is_last { load } else { min(run.alightings[stop], load) }
+    var off = if is_last { load } else { min(run.alightings[stop], load) }
+
+    // Enough get off to seat everyone who paid, so there are no boardings to cut.
+    if trusts_boardings { off = max(off, load + run.boardings[stop] - run.seats) }
     load -= off
     on = if is_last { 0 } else { min(run.boardings[stop], run.seats - load) }
     load += on
@@ -154,7 +186,7 @@ fn mend(run: Counts) -> (Counts, i128) {
     if are_comparable(run, other) and other.is_possible() { change_between(run, other) >= size }
   } by {
     if are_comparable(run, other) and other.is_possible() {
-      never_behind(run, mended, other, run.boardings.size)
+      never_behind(run, mended, other, run.boardings.size, trusts_boardings)
     }
   }
 
@@ -163,8 +195,15 @@ fn mend(run: Counts) -> (Counts, i128) {
 
 // Any other possible counts have changed as much as the mend has, and as much again as their load
 // differs from the mend's. So changing a count early never saves anything.
-proof fn never_behind(run: Counts, mended: Counts, other: Counts, end: Int) {
-  require is_mend_of(run, mended), not has_negative(run)
+proof fn never_behind(
+  run: Counts,
+  mended: Counts,
+  other: Counts,
+  end: Int,
+  trusts_boardings: Bool,
+) {
+  require is_mend_of(run, mended, trusts_boardings), not has_negative(run)
+  require if trusts_boardings { can_all_board(run) }
   require are_comparable(run, other), other.is_possible(), 0 <= end <= run.boardings.size
 
   spec load = load_before(mended.boardings, mended.alightings, end)
@@ -175,8 +214,8 @@ proof fn never_behind(run: Counts, mended: Counts, other: Counts, end: Int) {
       + (load_before(other.boardings, other.alightings, end) - load).abs()
 
   if end > 0 {
-    never_behind(run, mended, other, end - 1)
-    prove is_cut_at(run, mended.boardings, mended.alightings, end - 1)
+    never_behind(run, mended, other, end - 1, trusts_boardings)
+    prove is_mended_at(run, mended.boardings, mended.alightings, end - 1, trusts_boardings)
     prove reason_at(other.boardings, other.alightings, run.seats, end - 1) is none
   }
 }

@@ -9,7 +9,7 @@ fn set_aside(stop: Size, reason: Reason) -> Outcome { :set_aside(Fault { stop, r
 
 test "possible counts are used as they are, whatever the allowance" {
   run = each(bus([5, 2, 0], [0, 3, 4]), bus([19, 19, 0], [0, 19, 19]), bus([], []))
-  expect outcome_of(run, each(0, 100)) == :as_counted
+  expect outcome_of(run, each(0, 100), trusts_boardings: each(false, true)) == :as_counted
 }
 
 test "alightings are cut to the riders aboard, if the allowance covers it" {
@@ -45,8 +45,38 @@ test "a mend's size doesn't overflow" {
   expect outcome_of(bus([0, huge], [huge, 2]), most) == set_aside(0, :negative_load)
 }
 
+fn trusting(run: Counts, allowance: u64) -> Outcome {
+  outcome_of(run, allowance, trusts_boardings: true)
+}
+
+test "with trusted boardings, an overfull bus has its alightings raised by the excess" {
+  run = bus([16, 3, 0], [0, 2, 16], 16)
+  expect trusting(run, 1) == mended(1, :overfull, bus([16, 3, 0], [0, 3, 16], 16), 1)
+  expect outcome_of(run, 1) == mended(1, :overfull, bus([16, 2, 0], [0, 2, 16], 16), 1)
+}
+
+test "raised alightings are cut later, and the allowance has to cover both" {
+  run = bus([19, 2, 0, 0], [0, 0, 20, 1])
+  expect trusting(run, 4) == mended(1, :overfull, bus([19, 2, 0, 0], [0, 2, 19, 0]), 4)
+  expect trusting(run, 3) == set_aside(1, :overfull)
+}
+
+test "a run whose trusted boardings are impossible is set aside, whatever the allowance" {
+  most = u64.max_value()
+  expect trusting(bus([17, 2, 0], [0, 3, 16], 16), most) == set_aside(0, :overfull)
+  expect trusting(bus([5, 2, 1], [0, 3, 4]), most) == set_aside(2, :left_aboard)
+  expect trusting(bus([3], [0]), most) == set_aside(0, :left_aboard)
+  expect trusting(bus([1, Int.max_value(), 0], [2, 0, 0]), most) == set_aside(0, :negative_load)
+  expect trusting(bus([2, -1, 0], [0, 0, 1]), most) == set_aside(1, :negative_count)
+}
+
+test "trusted boardings may fill every seat at once" {
+  expect trusting(bus([5, 16, 0], [0, 0, 16], 16), 5)
+    == mended(1, :overfull, bus([5, 16, 0], [0, 5, 16], 16), 5)
+}
+
 // Tries every way of driving the rest of the route, and returns the least change to its counts.
-fn least_change(run: Counts, stop: Int, load: Int) -> Int? {
+fn least_change(run: Counts, stop: Int, load: Int, keeps_boardings: Bool = false) -> Int? {
   if stop == run.boardings.size {
     return if load == 0 { 0 } else { none }
   }
@@ -54,7 +84,8 @@ fn least_change(run: Counts, stop: Int, load: Int) -> Int? {
   var changes = List<Int>()
   for off in 0..=load {
     for on in 0..=run.seats - load + off {
-      rest = least_change(run, stop + 1, load - off + on) else continue
+      if keeps_boardings and on != run.boardings[stop] { continue }
+      rest = least_change(run, stop + 1, load - off + on, keeps_boardings) else continue
       changes.push((on - run.boardings[stop]).abs() + (off - run.alightings[stop]).abs() + rest)
     }
   }
@@ -75,5 +106,22 @@ test "a mend gives possible counts, and no search finds a smaller one" (
       expect size > 0 and least_change(run, 0, 0) == Int(size)
     }
     other => expect other == :as_counted and least_change(run, 0, 0) == 0
+  }
+}
+
+test "trusted boardings are kept if a search can keep them, and by no larger a mend" (
+  heads: [(Few, Few); 4],
+  last_off: Few,
+) {
+  on = heads.map(pair => Int(pair.0)) + [each(0, 1)]
+  run = bus(on, heads.map(pair => Int(pair.1)) + [Int(last_off)], each(0, 2, 3))
+  least = least_change(run, 0, 0, keeps_boardings: true)
+  match trusting(run, 100) {
+    :as_counted => expect least == 0
+    :mended(Mend { counts: new_counts, size, .. }) => {
+      expect new_counts.boardings == run.boardings and least_change(new_counts, 0, 0) == 0
+      expect size > 0 and least == Int(size) and least_change(run, 0, 0) == Int(size)
+    }
+    :set_aside(_) => expect least is none
   }
 }

@@ -95,7 +95,8 @@ export fn estimate_period(
   claim succeeds == (sizes_agree and tables.is_survey(old table, size))
   claim if succeeds {
     result.outcomes.size == runs.size and every at, outcome in result.outcomes {
-      outcome.is_right(runs[at], allowance) and (outcome is :as_counted) == runs[at].is_possible()
+      outcome.is_right(runs[at], allowance, false)
+        and (outcome is :as_counted) == runs[at].is_possible()
     }
   }
 
