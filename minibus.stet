@@ -81,12 +81,14 @@ pub data Report { fit: Fit, outcomes: List<Outcome> }
 
 // Replaces the survey in `table` with the riders of many runs on one route, and says what became of
 // each run. One whose counts are impossible is mended if that changes them by at most `allowance`
-// heads, and is otherwise set aside. A refusal leaves the table as it was.
+// heads, and is otherwise set aside. If the boardings are trusted, a mend changes only alightings.
+// A refusal leaves the table as it was.
 export fn estimate_period(
   runs: [Counts],
   allowance: u64,
   edit table: [F64],
   max_passes: PassLimit = default_max_passes,
+  trusts_boardings: Bool = false,
 ) -> Report fails PeriodRefusal {
   spec size = table.size.isqrt()
   spec is_square = size * size == table.size
@@ -95,7 +97,7 @@ export fn estimate_period(
   claim succeeds == (sizes_agree and tables.is_survey(old table, size))
   claim if succeeds {
     result.outcomes.size == runs.size and every at, outcome in result.outcomes {
-      outcome.is_right(runs[at], allowance, false)
+      outcome.is_right(runs[at], allowance, trusts_boardings)
         and (outcome is :as_counted) == runs[at].is_possible()
     }
   }
@@ -130,7 +132,7 @@ export fn estimate_period(
   if stops * stops != table.size { fail :not_square }
   if tables.first_bad_weight(table, stops) is some(trip) { fail :bad_weight(trip) }
 
-  outcomes = runs.map(run => mending.outcome_of(run, allowance))
+  outcomes = runs.map(run => mending.outcome_of(run, allowance, trusts_boardings))
   fit = period.estimate(mending.used_counts(runs, outcomes), edit table, stops, max_passes)
   Report { fit, outcomes }
 }

@@ -315,9 +315,13 @@ test "a survey that saw every trip gives them back, however much it favors some 
 }
 
 // Estimates a period on three stops, where every weight is 1.
-fn period_of(runs: [Counts], allowance: u64) -> (List<Outcome>, List<F64>) {
+fn period_of(
+  runs: [Counts],
+  allowance: u64,
+  trusts_boardings: Bool = false,
+) -> (List<Outcome>, List<F64>) {
   var table = List.filled(9, 1.0)
-  report = estimate_period(runs, allowance, edit table)
+  report = estimate_period(runs, allowance, edit table, default_max_passes, trusts_boardings)
   expect report.fit.is_converged
   (report.outcomes, table)
 }
@@ -327,7 +331,9 @@ test "a period's impossible runs are mended or set aside, and reported in order"
   short = Fault { stop: 1, reason: :negative_load }
   left = Fault { stop: 2, reason: :left_aboard }
 
-  (outcomes, table) = period_of(runs, 1)
+  // No bus is overfull, so trusting the boardings changes nothing.
+  trusts_boardings = each(false, true)
+  (outcomes, table) = period_of(runs, 1, trusts_boardings)
   expect outcomes == [
     :as_counted,
     :mended(Mend { fault: short, counts: bus([3, 2, 0], [0, 3, 2]), size: 1 }),
@@ -335,7 +341,7 @@ test "a period's impossible runs are mended or set aside, and reported in order"
   ]
   expect table == table_of(3, [(0, 1, 9.0), (0, 2, 4.0), (1, 2, 6.0)])
 
-  (strict_outcomes, strict_table) = period_of(runs, 0)
+  (strict_outcomes, strict_table) = period_of(runs, 0, trusts_boardings)
   expect strict_outcomes == [:as_counted, :set_aside(short), :set_aside(left)]
   expect strict_table == table_of(3, [(0, 1, 3.0), (0, 2, 2.0), (1, 2, 2.0)])
 }
@@ -352,6 +358,64 @@ test "each run of a period has its own seats" {
   (strict_outcomes, strict_table) = period_of(runs, 1)
   expect strict_outcomes == [:set_aside(fault), :as_counted]
   expect strict_table == table_of(3, [(0, 1, 3.0), (0, 2, 14.0), (1, 2, 2.0)])
+}
+
+test "a missed alighting on a full bus costs a rider, unless the boardings are trusted" {
+  runs = [bus([16, 3, 0], [0, 2, 16], 16)]
+  fault = Fault { stop: 1, reason: :overfull }
+
+  (outcomes, trusted) = period_of(runs, 1, trusts_boardings: true)
+  expect outcomes == [:mended(Mend { fault, counts: bus([16, 3, 0], [0, 3, 16], 16), size: 1 })]
+  expect trusted == table_of(3, [(0, 1, 3.0), (0, 2, 13.0), (1, 2, 3.0)])
+
+  var table = List.filled(9, 1.0)
+  expect estimate_period(runs, 1, edit table).outcomes
+    == [:mended(Mend { fault, counts: bus([16, 2, 0], [0, 2, 16], 16), size: 1 })]
+  expect table == table_of(3, [(0, 1, 2.0), (0, 2, 14.0), (1, 2, 2.0)])
+}
+
+test "a run with trusted boardings is used only if the allowance covers its mend" {
+  runs = [bus([19, 2, 0, 0], [0, 0, 20, 1])]
+  fault = Fault { stop: 1, reason: :overfull }
+
+  var table = List.filled(16, 1.0)
+  expect estimate_period(runs, 4, edit table, trusts_boardings: true).outcomes
+    == [:mended(Mend { fault, counts: bus([19, 2, 0, 0], [0, 2, 19, 0]), size: 4 })]
+  expect table == table_of(4, [(0, 1, 2.0), (0, 2, 17.0), (1, 2, 2.0)])
+
+  table = List.filled(16, 1.0)
+  expect estimate_period(runs, 3, edit table, trusts_boardings: true).outcomes
+    == [:set_aside(fault)]
+  expect table == List.filled(16, 0.0)
+}
+
+test "buses that are overfull twice keep their trusted boardings" {
+  runs = List.filled(8, bus([16, 1, 2, 0], [0, 0, 1, 16], 16))
+  fault = Fault { stop: 1, reason: :overfull }
+  mend = Mend { fault, counts: bus([16, 1, 2, 0], [0, 1, 2, 16], 16), size: 2 }
+
+  var table = List.filled(16, 1.0)
+  expect estimate_period(runs, 2, edit table, trusts_boardings: true).outcomes
+    == List.filled(8, Outcome.mended(mend))
+  expect table == table_of(4, [
+    (0, 1, 8.0),
+    (0, 2, 15.0),
+    (0, 3, 105.0),
+    (1, 2, 1.0),
+    (1, 3, 7.0),
+    (2, 3, 16.0),
+  ])
+}
+
+test "a run whose trusted boardings are impossible adds nothing to any row" {
+  runs = [bus([17, 2, 0], [0, 3, 16], 16), bus([5, 2, 0], [0, 3, 4]), bus([5, 2, 1], [0, 3, 4])]
+  (outcomes, table) = period_of(runs, 100, trusts_boardings: true)
+  expect outcomes == [
+    :set_aside(Fault { stop: 0, reason: :overfull }),
+    :as_counted,
+    :set_aside(Fault { stop: 2, reason: :left_aboard }),
+  ]
+  expect table == table_of(3, [(0, 1, 3.0), (0, 2, 2.0), (1, 2, 2.0)])
 }
 
 test "runs with negative counts add nothing to a period" {

@@ -80,7 +80,7 @@ func EstimatePeriodWithin(runs []Counts, allowance uint64, table []float64, maxP
 	err := call(func(heap *C.minibus_Heap) C.minibus_TryStatus {
 		status := C.minibus_try_estimate_period(heap,
 			C.minibus_CountsSlice{data: unsafe.SliceData(lent), size: C.size_t(len(lent))},
-			C.uint64_t(allowance), cells, C.uint32_t(maxPasses), &result)
+			C.uint64_t(allowance), cells, C.uint32_t(maxPasses), false, &result)
 
 		// The report's lists are freed with the heap, so they have to be copied here.
 		if status == C.minibus_RETURNED && result.kind == C.minibus_ReportOrPeriodRefusal_ok {
