@@ -60,15 +60,28 @@ func (month simulation) miscount(seed int64) {
 	rng := rand.New(rand.NewSource(seed))
 	for _, run := range month.runs {
 		for _, counts := range [][]int64{run.Boardings, run.Alightings} {
-			for stop, heads := range counts {
-				for ; heads > 0; heads-- {
-					if rng.Intn(100) == 0 {
-						counts[stop]--
-					}
-				}
+			missHeads(rng, counts, 1)
+		}
+	}
+}
+
+func missHeads(rng *rand.Rand, counts []int64, percent int) {
+	for stop, heads := range counts {
+		for ; heads > 0; heads-- {
+			if rng.Intn(100) < percent {
+				counts[stop]--
 			}
 		}
 	}
+}
+
+// fareMonth is a busy month whose boardings are right, and in which 2% of alightings were missed.
+func fareMonth(runs int) simulation {
+	month, rng := simulate(2, runs, 25, 60, 0.9), rand.New(rand.NewSource(1))
+	for _, run := range month.runs {
+		missHeads(rng, run.Alightings, 2)
+	}
+	return month
 }
 
 // usedTotals adds up the counts and seats that the report says were used.
@@ -120,6 +133,39 @@ func TestAnOrdinaryMonthConverges(t *testing.T) {
 			t.Fatalf("%s: got %+v, %v", name, report.Fit, err)
 		}
 		checkTable(t, usedTotals(t, month.runs, report), table)
+	}
+}
+
+func TestAMonthWithTrustedBoardingsAgreesWithTheTakings(t *testing.T) {
+	month := fareMonth(1000)
+	for _, passes := range []uint32{DefaultMaxPasses, 5} {
+		table := slices.Clone(month.survey)
+		report, err := EstimatePeriodTrustingBoardingsWithin(month.runs, 2, table, passes)
+		if err != nil || report.Fit.Converged != (passes > 5) || report.Fit.Passes > int(passes) {
+			t.Fatalf("%d passes: got %+v, %v", passes, report.Fit, err)
+		}
+
+		// The rows are checked against the fares, and not against the report's new counts.
+		totals := usedTotals(t, month.runs, report)
+		clear(totals.Boardings)
+		overfull := map[Use]int{}
+		for at, outcome := range report.Runs {
+			if outcome.Fault != nil && outcome.Fault.Reason == Overfull {
+				overfull[outcome.Use]++
+			}
+			if outcome.Use != SetAside {
+				for stop, fares := range month.runs[at].Boardings {
+					totals.Boardings[stop] += fares
+				}
+			}
+		}
+		checkTable(t, totals, table)
+		if overfull[Mended] < 100 || overfull[SetAside] == 0 {
+			t.Errorf("too few runs looked overfull to test this: %v", overfull)
+		}
+	}
+	if !reflect.DeepEqual(month, fareMonth(1000)) {
+		t.Error("the counts were changed")
 	}
 }
 
@@ -182,6 +228,38 @@ func TestGoroutinesMayShareAPeriodsRuns(t *testing.T) {
 	}
 	close(start)
 	group.Wait()
+}
+
+func TestOneCallersTrustDoesNotReachAnother(t *testing.T) {
+	month := fareMonth(30)
+	var tables [][]float64
+	var group sync.WaitGroup
+	start := make(chan struct{})
+	for _, estimate := range []func([]Counts, uint64, []float64) (Report, error){EstimatePeriod, EstimatePeriodTrustingBoardings} {
+		estimate, alone := estimate, slices.Clone(month.survey)
+		want, err := estimate(month.runs, 2, alone)
+		if err != nil {
+			t.Fatal(err)
+		}
+		tables = append(tables, alone)
+		for i := 0; i < 8; i++ {
+			group.Add(1)
+			go func() {
+				defer group.Done()
+				table := slices.Clone(month.survey)
+				<-start
+				report, err := estimate(month.runs, 2, table)
+				if err != nil || !reflect.DeepEqual(report, want) || !slices.Equal(table, alone) {
+					t.Errorf("got %v, %v and %v, want %v and %v", report, err, table, want, alone)
+				}
+			}()
+		}
+	}
+	close(start)
+	group.Wait()
+	if slices.Equal(tables[0], tables[1]) {
+		t.Error("trusting the boardings made no difference")
+	}
 }
 
 func BenchmarkEstimatePeriod(b *testing.B) {

@@ -59,6 +59,23 @@ func EstimatePeriod(runs []Counts, allowance uint64, table []float64) (Report, e
 // EstimatePeriodWithin is EstimatePeriod with another limit on each run's passes, which has to be at
 // least 1.
 func EstimatePeriodWithin(runs []Counts, allowance uint64, table []float64, maxPasses uint32) (Report, error) {
+	return estimatePeriod(runs, allowance, table, maxPasses, false)
+}
+
+// EstimatePeriodTrustingBoardings is EstimatePeriod for boardings that are known to be right, such
+// as a fare reader's. A mend changes only alightings, so each row adds up to exactly the boardings
+// of the used runs. A run whose boardings no alightings could explain is set aside.
+func EstimatePeriodTrustingBoardings(runs []Counts, allowance uint64, table []float64) (Report, error) {
+	return EstimatePeriodTrustingBoardingsWithin(runs, allowance, table, DefaultMaxPasses)
+}
+
+// EstimatePeriodTrustingBoardingsWithin is EstimatePeriodTrustingBoardings with another limit on
+// each run's passes, which has to be at least 1.
+func EstimatePeriodTrustingBoardingsWithin(runs []Counts, allowance uint64, table []float64, maxPasses uint32) (Report, error) {
+	return estimatePeriod(runs, allowance, table, maxPasses, true)
+}
+
+func estimatePeriod(runs []Counts, allowance uint64, table []float64, maxPasses uint32, trustsBoardings bool) (Report, error) {
 	if maxPasses == 0 {
 		return Report{}, ErrNoPasses
 	}
@@ -80,7 +97,7 @@ func EstimatePeriodWithin(runs []Counts, allowance uint64, table []float64, maxP
 	err := call(func(heap *C.minibus_Heap) C.minibus_TryStatus {
 		status := C.minibus_try_estimate_period(heap,
 			C.minibus_CountsSlice{data: unsafe.SliceData(lent), size: C.size_t(len(lent))},
-			C.uint64_t(allowance), cells, C.uint32_t(maxPasses), false, &result)
+			C.uint64_t(allowance), cells, C.uint32_t(maxPasses), C.bool(trustsBoardings), &result)
 
 		// The report's lists are freed with the heap, so they have to be copied here.
 		if status == C.minibus_RETURNED && result.kind == C.minibus_ReportOrPeriodRefusal_ok {

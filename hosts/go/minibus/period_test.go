@@ -32,6 +32,23 @@ func ExampleEstimatePeriod() {
 	// set aside: at stop 0, the bus leaves with more riders than seats
 }
 
+func ExampleEstimatePeriodTrustingBoardings() {
+	// The bus is full, and the counter missed someone who got off at stop 1.
+	runs := []Counts{{Boardings: []int64{16, 3, 0}, Alightings: []int64{0, 2, 16}, Seats: 16}}
+	table := []float64{
+		0, 1, 1,
+		0, 0, 1,
+		0, 0, 0,
+	}
+	report, err := EstimatePeriodTrustingBoardings(runs, 1, table)
+	fmt.Println(table, report.Fit.Converged, err)
+	run := report.Runs[0]
+	fmt.Printf("%v by %d to %v: %v\n", run.Use, run.MendSize, run.NewCounts, run.Fault)
+	// Output:
+	// [0 3 13 0 0 3 0 0 0] true <nil>
+	// mended by 1 to {[16 3 0] [0 3 16] 16}: at stop 1, the bus leaves with more riders than seats
+}
+
 func repeated[T any](item T, count int) []T {
 	items := make([]T, count)
 	for at := range items {
@@ -89,6 +106,10 @@ func TestAPeriodsRefusalsLeaveTheSurvey(t *testing.T) {
 		_, err := EstimatePeriodWithin(test.runs, 0, table[:test.cells], test.passes)
 		if !reflect.DeepEqual(err, test.want) || !slices.Equal(table, survey) {
 			t.Errorf("%s: got %v and %v, want %v", name, err, table, test.want)
+		}
+		_, err = EstimatePeriodTrustingBoardingsWithin(test.runs, 0, table[:test.cells], test.passes)
+		if !reflect.DeepEqual(err, test.want) || !slices.Equal(table, survey) {
+			t.Errorf("%s, trusting the boardings: got %v and %v, want %v", name, err, table, test.want)
 		}
 	}
 	if !errors.Is(&RunSizeError{}, ErrWrongSize) {
