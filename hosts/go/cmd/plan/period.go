@@ -9,11 +9,12 @@ import (
 	"headcounts/minibus"
 )
 
-// A period is many runs of one route. As in a route, a nil pointer is a null or absent number.
+// A period is many runs of one route. As in a route, a nil pointer is a null or absent value.
 type period struct {
-	Allowance *int64
-	Stops     []periodStop
-	Runs      []periodRun
+	Allowance      *int64
+	TrustBoardings *bool `json:"trust_boardings"`
+	Stops          []periodStop
+	Runs           []periodRun
 }
 
 type periodStop struct {
@@ -29,11 +30,15 @@ type periodRun struct {
 
 // isPeriod goes by the fields that the input has. Anything else is read, or refused, as one run.
 func isPeriod(input io.Reader) bool {
-	var fields struct{ Runs, Allowance, Seats json.RawMessage }
+	var fields struct {
+		Runs, Allowance, Seats json.RawMessage
+		TrustBoardings         json.RawMessage `json:"trust_boardings"`
+	}
 	if json.NewDecoder(input).Decode(&fields) != nil {
 		return false
 	}
-	return fields.Runs != nil || (fields.Allowance != nil && fields.Seats == nil)
+	hasSetting := fields.Allowance != nil || fields.TrustBoardings != nil
+	return fields.Runs != nil || (hasSetting && fields.Seats == nil)
 }
 
 func planPeriod(input io.Reader, output, warnings io.Writer) error {
@@ -59,7 +64,11 @@ func planPeriod(input io.Reader, output, warnings io.Writer) error {
 		runs = append(runs, counts)
 	}
 
-	report, err := minibus.EstimatePeriod(runs, uint64(*period.Allowance), table)
+	estimate := minibus.EstimatePeriod
+	if *period.TrustBoardings {
+		estimate = minibus.EstimatePeriodTrustingBoardings
+	}
+	report, err := estimate(runs, uint64(*period.Allowance), table)
 	if err != nil {
 		return withNames(err, stops)
 	}
@@ -69,8 +78,8 @@ func planPeriod(input io.Reader, output, warnings io.Writer) error {
 
 // readPeriod reads all of the input, and checks everything in it but the runs' numbers.
 func readPeriod(input io.Reader) (period, error) {
-	// An absent allowance leaves this 0, while a null one makes it nil.
-	read := period{Allowance: new(int64)}
+	// An absent field leaves these 0 and false, while a null one makes them nil.
+	read := period{Allowance: new(int64), TrustBoardings: new(bool)}
 	if err := decodeAll(input, &read); err != nil {
 		return period{}, err
 	}
@@ -79,6 +88,8 @@ func readPeriod(input io.Reader) (period, error) {
 		return period{}, errors.New(`"allowance" is missing`)
 	case *read.Allowance < 0:
 		return period{}, errors.New(`"allowance" is negative`)
+	case read.TrustBoardings == nil:
+		return period{}, errors.New(`"trust_boardings" is missing`)
 	case read.Stops == nil:
 		return period{}, errors.New(`"stops" is missing`)
 	case read.Runs == nil:

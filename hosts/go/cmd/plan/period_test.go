@@ -12,6 +12,9 @@ import (
 //go:embed morning.json
 var morning string
 
+//go:embed fares.json
+var fares string
+
 func TestTheSamplePeriod(t *testing.T) {
 	want := outcome{
 		stdout: `From       To        Riders
@@ -90,6 +93,52 @@ func TestASingleRunTakesNoAllowance(t *testing.T) {
 	want := outcome{stderr: "plan: can't read the route: json: unknown field \"allowance\"\n", code: 1}
 	if got != want {
 		t.Errorf("got %#v, want %#v", got, want)
+	}
+}
+
+func TestBoardingsAreTrustedOnlyIfThePeriodSaysSo(t *testing.T) {
+	const trips = "From       To        Riders\nChoi Hung  Ho Chung  %d\nChoi Hung  Sai Kung  %d\nHo Chung   Sai Kung  %d\n"
+	const report = `plan: run 07:10 was mended by 1: at Ho Chung, the bus leaves with more riders than seats
+plan: 1 run was used as it was, 1 mended and 0 set aside
+`
+	for field, stdout := range map[string]string{
+		`"trust_boardings": true,`:  fmt.Sprintf(trips, 6, 15, 5),
+		`"trust_boardings": false,`: fmt.Sprintf(trips, 5, 16, 4),
+		``:                          fmt.Sprintf(trips, 5, 16, 4),
+	} {
+		got := runCommand(t, strings.Replace(fares, `"trust_boardings": true,`, field, 1))
+		if want := (outcome{stdout: stdout, stderr: report}); got != want {
+			t.Errorf("with %q: got %#v, want %#v", field, got, want)
+		}
+	}
+}
+
+func TestTrustIsTrueOrFalse(t *testing.T) {
+	const notBool = "json: cannot unmarshal %s into Go struct field period.trust_boardings of type bool"
+	for value, reason := range map[string]string{
+		`null`:   `"trust_boardings" is missing`,
+		`"yes"`:  fmt.Sprintf(notBool, "string"),
+		`"true"`: fmt.Sprintf(notBool, "string"),
+		`1`:      fmt.Sprintf(notBool, "number"),
+		`[true]`: fmt.Sprintf(notBool, "array"),
+		`{}`:     fmt.Sprintf(notBool, "object"),
+	} {
+		got := runCommand(t, strings.Replace(fares, "true", value, 1))
+		if want := (outcome{stderr: "plan: can't read the period: " + reason + "\n", code: 1}); got != want {
+			t.Errorf("with %s: got %#v, want %#v", value, got, want)
+		}
+	}
+}
+
+func TestOnlyAPeriodTakesTrust(t *testing.T) {
+	for input, reason := range map[string]string{
+		strings.Replace(saiKung, "{", `{"trust_boardings": true,`, 1): `route: json: unknown field "trust_boardings"`,
+		`{"trust_boardings": true, "stops": []}`:                      `period: "runs" is missing`,
+	} {
+		got := runCommand(t, input)
+		if want := (outcome{stderr: "plan: can't read the " + reason + "\n", code: 1}); got != want {
+			t.Errorf("got %#v, want %#v", got, want)
+		}
 	}
 }
 
