@@ -111,7 +111,13 @@ pub fn outcome_of(run: Counts, allowance: u64, trusts_boardings: Bool = false) -
 
 // The counts that go into the table, in order.
 pub spec fn used_of(runs: [Counts], outcomes: [Outcome]) -> [Counts] {
-  range_list(0, min(runs.size, outcomes.size)).filter_map(at => match outcomes[at] {
+  used_before(runs, outcomes, min(runs.size, outcomes.size))
+}
+
+pub spec fn used_before(runs: [Counts], outcomes: [Outcome], end: Int) -> [Counts] {
+  require 0 <= end <= min(runs.size, outcomes.size)
+
+  range_list(0, end).filter_map(at => match outcomes[at] {
     :as_counted => runs[at]
     :mended(change) => change.counts
     :set_aside(_) => none

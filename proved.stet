@@ -1,8 +1,9 @@
 // This file is only here for its proofs. They check the rules for counts against what a table says
 // about the riders themselves, so a slip in those rules can't go unnoticed.
 
-import ./counts { are_possible, could_ride, has_riders_staying, reason_at }
+import ./counts { Counts, are_possible, could_ride, has_riders_staying, reason_at }
 import ./fitting
+import ./mending { Outcome, used_before, used_of }
 import ./minibus
 import ./tables { explains, riders }
 
@@ -28,6 +29,55 @@ pub fn estimate_never_overfills(
 
   _ = minibus.estimate(boardings, alightings, seats, edit table, max_passes)
   proof possible_counts_fit(table, boardings, alightings, seats)
+}
+
+// The boardings that the caller gave for a stop, in the first few runs, less those of any that were
+// set aside. This never looks at a mend's counts.
+pub spec fn fares_at(stop: Int, runs: [Counts], outcomes: [Outcome], end: Int) -> Int {
+  require 0 <= end <= runs.size == outcomes.size
+
+  range_list(0, end).sum(at => {
+    if outcomes[at] is :set_aside(_) { 0 } else { runs[at].boardings.get(stop) else 0 }
+  })
+}
+
+// With trusted boardings, the table neither loses a rider who paid nor makes one up.
+pub fn trusted_rows_match_the_fares(
+  runs: [Counts],
+  allowance: u64,
+  edit table: [F64],
+  max_passes: fitting.PassLimit,
+) -> minibus.Report {
+  spec stops = table.size.isqrt()
+
+  claim if succeeds {
+    result.outcomes.size == runs.size and every from in 0..stops {
+      range_list(0, stops).sum(to => riders(table, stops, from, to))
+        == fares_at(from, runs, result.outcomes, runs.size)
+    }
+  }
+
+  report = minibus.estimate_period(runs, allowance, edit table, max_passes, trusts_boardings: true)
+  prove every from in 0..stops {
+    used_of(runs, report.outcomes).sum(run => run.boardings.get(from) else 0)
+      == fares_at(from, runs, report.outcomes, runs.size)
+  } by {
+    used_runs_keep_their_fares(from, runs, report.outcomes, runs.size)
+  }
+
+  report
+}
+
+proof fn used_runs_keep_their_fares(stop: Int, runs: [Counts], outcomes: [Outcome], end: Int) {
+  require 0 <= end <= runs.size == outcomes.size
+  require every at, outcome in outcomes {
+    if outcome is :mended(change) { change.counts.boardings == runs[at].boardings }
+  }
+
+  claim used_before(runs, outcomes, end).sum(run => run.boardings.get(stop) else 0)
+    == fares_at(stop, runs, outcomes, end)
+
+  if end > 0 { used_runs_keep_their_fares(stop, runs, outcomes, end - 1) }
 }
 
 // Counts that were taken correctly on a real run are never refused.
