@@ -74,6 +74,7 @@ spec fn is_mend_of(run: Counts, mended: Counts, trusts_boardings: Bool) -> Bool 
   }
 }
 
+// Trusting the boardings never makes a mend larger, so it's compared with changes to either count.
 pub spec fn Outcome.is_right(self, run: Counts, allowance: Int, trusts_boardings: Bool) -> Bool {
   match self {
     :as_counted => run.is_possible()
