@@ -79,3 +79,40 @@ README.md or NOTES.md allows each of these, but they could hurt.
 - Times. On 25 stops, 1,000 runs took 0.4 s and 12,000 took 9 s. On 60 stops, 1,000 took 4 s.
 - `plan` with empty, cut-off and doubled input, a null run, a repeated run, odd values for
   `"trust_boardings"`, the largest count and allowance, odd names, and a full disk.
+
+## 2027-01-07, of 49e5c56
+I found no new bug. The code hasn't changed since the review above, so both of its bugs are open.
+
+### For the owner to decide
+These are new, and none breaks a stated rule.
+- **Should mends pile riders onto the last stop?** README.md calls each mend a guess, but the guesses
+  lean the same way, so they don't cancel out over a month. Take `fareMonth(1000)` in month_test.go,
+  where 2% of alightings are missed, with the true trips as the survey and an allowance of 10. The
+  table has 3,281 riders going to the last stop, trusted or not, and 2,591 really did. That's 27%
+  too many.
+- **Should a survey that's the wrong way round be refused?** Take 19 seats, boardings 8, 8, 0, 0 and
+  alightings 0, 0, 8, 8. If 0→2 and 1→3 weigh 7, and 0→3 and 1→2 weigh 1, the table has those
+  numbers. With the survey's rows and columns swapped, each of the four trips gets 4 riders. Backward
+  cells are ignored, as README.md says, so the whole survey was dropped with no warning.
+- **Should `plan` tell apart two stops with one name?** On a circular route of MTR, Market, Estate,
+  Market and MTR, it printed two lines for MTR to Market, with 1 rider and 2. A refusal says "at
+  Market", and not on which visit.
+- **Should `plan` refuse a file that isn't UTF-8?** Saved as Big5, the stop 中環 is printed as four
+  replacement characters, and the exit is 0. The numbers are right, but the names can't be read.
+
+### What I tried, and found nothing wrong with
+- How a Go job might keep its records: counts and surveys in arrays inside a struct, in globals, and
+  counts in read-only mapped memory. The Go tests also pass with `-race`, and with `cgocheck2`.
+- A job that runs for long, on README.md's release build and under the profiler. Memory stayed at
+  9 MB over 1.4 million calls, and 1,000 goroutines that shared a period all got the same table. A
+  million runs on four stops, half of them mended, took 2.4 s and 470 MB.
+- About 2,600 months of 1,000 runs on 25 stops: feeder, outbound and circular routes, busy hubs,
+  short trips, and one run repeated. Most surveys had 10 to 2,000 riders, and a few were out of date
+  or fell off with distance. All converged, the slowest in about 3 s. With the true trips as the
+  survey, at most 3.3% of riders were misplaced.
+- Whether the extreme weights that stall a fit, above, can also give a wrong table that's called
+  converged. I compared about 4 million single runs on 5 to 60 stops with a fit in logarithms, and
+  searched near the stalled example. No trip of a converged table was more than 1.1 riders from it.
+- `plan` with a period inside a run or a list, fields in the wrong place or misspelled, counts such
+  as `5.0` and `"5"`, negative or zero seats, weights beyond a float's range, Chinese names, a byte
+  order mark, UTF-16, and its own output.
