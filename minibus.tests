@@ -461,3 +461,22 @@ test "a survey that isn't square is refused, with or without runs" {
   expect estimate_period([], 0, edit table) fails :not_square
   expect table == List.filled(10, 1.0)
 }
+
+test "runs that each allow only one table give the sum of those tables" {
+  runs = [bus([3, 1, 0, 0], [0, 1, 3, 0]), bus([2, 1, 0, 0], [0, 1, 0, 2])]
+  max_passes: PassLimit = each(default_max_passes, 1)
+  var table = table_of(4, [(0, 3, 1.0), (1, 2, 1.0), (1, 3, 1.0), (2, 3, 1.0)])
+  report = estimate_period(runs, 0, edit table, max_passes)
+  expect report.fit.is_converged or max_passes == 1
+  expect table == table_of(4, [(0, 1, 2.0), (0, 2, 2.0), (0, 3, 1.0), (1, 2, 1.0), (1, 3, 1.0)])
+}
+
+test "a trip gets no more riders than the runs could have carried on it, as mended" {
+  // Each run can carry one rider at most from stop 0 to stop 2.
+  (last_off, allowance, trusts_boardings) = each((2, 0, false), (1, 1, false), (1, 1, true))
+  runs = [bus([1, 2, 0, 0], [0, 0, 2, 1]), bus([3, 1, 0, 0], [0, 1, 1, last_off])]
+  var table = table_of(4, [(0, 2, 1.0), (1, 3, 1.0), (2, 3, 1.0)])
+  report = estimate_period(runs, u64(allowance), edit table, default_max_passes, trusts_boardings)
+  expect report.fit.is_converged
+  expect table == table_of(4, [(0, 1, 1.0), (0, 2, 2.0), (0, 3, 1.0), (1, 2, 1.0), (1, 3, 2.0)])
+}
