@@ -58,6 +58,38 @@ pub fn could_ride(run: Run, from: Int, to: Int) -> Bool {
   from < to
 }
 
+// The fewest and the most riders on each trip, among a run's tables, added up over the runs.
+pub fn ranges_of(runs: [Run], stops: Size) -> List<(Int, Int)> {
+  List.filled_by(
+    stops * stops,
+    at => (
+      runs.sum(run => riders_on(run, at / stops, at % stops, is_favored: false)),
+      runs.sum(run => riders_on(run, at / stops, at % stops, is_favored: true)),
+    ),
+  )
+}
+
+// Drives the bus, letting riders off one at a time. For a trip that's favored, its riders are the
+// last to leave before its end and the first to leave there. Otherwise it's the other way round.
+fn riders_on(run: Run, from: Int, to: Int, is_favored: Bool) -> Int {
+  var ours = 0, others = 0, riders = 0
+  for stop in 0..=to {
+    do_ours_go_first = is_favored == (stop == to)
+    for _ in 0..run.alightings[stop] {
+      if ours > 0 and (do_ours_go_first or others == 0) {
+        ours -= 1
+        if stop == to { riders += 1 }
+      } else {
+        others -= 1
+      }
+    }
+
+    if stop == from { ours += run.boardings[stop] } else { others += run.boardings[stop] }
+  }
+
+  riders
+}
+
 // Scales a row or a column, which begins at `first` and has its cells `step` apart.
 fn scale(edit table: [F64], first: Int, step: Int, counts: [Int], stop: Int) {
   if counts[stop] == 0 { return }

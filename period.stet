@@ -1,6 +1,7 @@
 // Makes one table for many runs. Each is fitted alone, so that nobody changes buses, and the sums
 // are rounded once, so that a light trip isn't rounded away in every run.
 
+import ./bounds { could_carry }
 import ./counts { Counts, could_ride }
 import ./fitting { Fit, PassLimit }
 import ./rounding { max_riders }
@@ -32,12 +33,17 @@ pub spec fn has_room(runs: [Counts], from: Int, to: Int) -> Bool {
   any run in runs { could_ride(run.boardings, run.alightings, from, to) }
 }
 
-// Whether the table meets the runs' totals, using only trips that one of them had room for.
+// Whether the table meets the runs' totals, with only as many on a trip as they could have carried.
 pub spec fn is_table_of(table: [F64], runs: [Counts], stops: Int) -> Bool {
   tables.explains(table, total_boardings(runs, stops), total_alightings(runs, stops))
     and every from in 0..stops {
       every to in 0..stops {
         if tables.riders(table, stops, from, to) > 0 { has_room(runs, from, to) }
+      }
+    }
+    and every to in 0..stops {
+      every from in 0..to {
+        could_carry(runs, from, to, tables.riders(table, stops, from, to))
       }
     }
 }

@@ -1,5 +1,6 @@
+import random
 import ./minibus
-import ./model { can_improve, gap_of, plain_fit }
+import ./model { can_improve, gap_of, plain_fit, ranges_of }
 import ./runs { Crowd, Party, RealStops, Run, Stops, bus, real_run, rough_survey, run_of, table_of }
 
 fn counts_of(run: Run) -> Counts { bus(run.boardings, run.alightings, u32.max_value()) }
@@ -141,4 +142,36 @@ test "runs whose fits don't finish don't cost the others their light trips" {
   expect not fit.is_converged and fit.passes == 20 and fit.gap > 9.0
   expect table[2..4] == [75.0, 25.0] and table[7 + 2..7 + 4] == [25.0, 75.0]
   expect table[4 * 7 + 5] <= 5.0
+}
+
+// A few quiet runs, and a survey that saw few of the trips. The fit then presses many trips against
+// the fewest or the most riders that they can have.
+fn short_day(stops: Size, seed: u16) -> (List<Run>, List<F64>) {
+  var rng = random.new(seed), survey = List.filled(stops * stops, 0.0)
+  runs = List.filled_by(rng.between(2, 5), _ => run_of(stops, List.filled_by(stops, _ => Party {
+    one_end: u8(rng.below(stops)),
+    other_end: u8(rng.below(stops)),
+    riders: rng.between(1, 2),
+  })))
+
+  for at in 0..survey.size {
+    if rng.chance(0.3) { survey[at] = F64(rng.between(1, 3)) }
+  }
+
+  (runs, survey)
+}
+
+type ShortStops = Int where 4 <= it <= 12
+
+test "each trip is between the fewest and the most that the runs allow, converged or not" (
+  stops: ShortStops,
+  seed: u16,
+) {
+  (runs, survey) = short_day(stops, seed)
+  max_passes: PassLimit = each(1, 20, 200, 100_000)
+  var table = copy survey
+  fit = estimate(runs.map(run => counts_of(run)), edit table, stops, max_passes)
+  expect fit.is_converged or max_passes < 100_000
+  expect_ridden(table, runs, stops)
+  for at, (fewest, most) in ranges_of(runs, stops) { expect F64(fewest) <= table[at] <= F64(most) }
 }
