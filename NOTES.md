@@ -17,7 +17,8 @@
 6. A refusal leaves my survey as it was, and my counts are never overwritten.
 7. The table follows my survey: each trip is its fitted value, rounded up or down, unless I'm told
    that the fit didn't converge. For a period, that's the sum of its fitted values in the used runs.
-8. Nobody changes buses: a trip that no used run had room for gets nobody, converged or not.
+8. No trip of a period has more riders than the used runs, as mended, could have carried on it, or
+   fewer than their counts force, converged or not. So a trip that none had room for gets nobody.
 9. Every mend is reported, is within my allowance and gives possible counts, and no smaller change
    would have done so. A run with a negative count anywhere is always set aside.
 10. A period of one possible run gives the same table as that run alone.

@@ -1,6 +1,9 @@
 // The fewest and the most riders that a trip has, among all the tables that meet a run's counts.
 
-import ./counts { Counts, load_before }
+import ./counts { Counts, load_before, reason_at }
+
+// The fewest and the most riders that a trip can have.
+pub data Bounds { fewest: i128, most: i128 }
 
 // The riders who are still aboard once a stop's riders have got off.
 pub spec fn staying_at(run: Counts, stop: Int) -> Int {
@@ -38,4 +41,107 @@ pub spec fn could_carry(runs: [Counts], from: Int, to: Int, riders: Int) -> Bool
   runs.sum(run => fewest_riders(run, from, to))
     <= riders
     <= runs.sum(run => most_riders(run, from, to))
+}
+
+// Adds up each trip's bounds over the runs. Like a table of exits, the result is `[to][from]`.
+pub fn of_runs(runs: [Counts], stops: Size) -> List<List<Bounds>> {
+  proved require every run in runs { run.has_stops(stops) and run.is_possible() }
+
+  claim are_bounds_of(result, runs, stops)
+
+  var totals = List.filled_by(stops, to => List.filled(to, Bounds { fewest: 0, most: 0 }))
+  for at, run in runs {
+    invariant are_bounds_of(totals, runs[..at], stops)
+    invariant every column in totals {
+      every trip in column {
+        0 <= trip.fewest <= at * (1 << 32) and 0 <= trip.most <= at * (1 << 32)
+      }
+    }
+
+    add_run(edit totals, run)
+  }
+
+  totals
+}
+
+pub spec fn are_bounds_of(bounds: [List<Bounds>], runs: [Counts], stops: Int) -> Bool {
+  bounds.size == stops and every to, column in bounds {
+    column.size == to and every from, trip in column {
+      trip.fewest == runs.sum(run => fewest_riders(run, from, to))
+        and trip.most == runs.sum(run => most_riders(run, from, to))
+    }
+  }
+}
+
+fn add_run(edit totals: [List<Bounds>], run: Counts) {
+  proved require run.has_stops(totals.size) and run.is_possible()
+  proved require every to, column in totals {
+    column.size == to
+      and every trip in column { 0 <= trip.fewest <= 1 << 100 and 0 <= trip.most <= 1 << 100 }
+  }
+
+  claim every to, column in totals { is_added(column, (old totals)[to], run, to) }
+
+  var aboard = List<Bounds>(), load = 0  // The bounds on the riders aboard, by where they got on.
+  for to in 0..totals.size {
+    invariant 0 <= load <= run.seats and load == load_before(run.boardings, run.alightings, to)
+    invariant are_reaching(aboard, run, to)
+    invariant every done in 0..to { is_added(totals[done], (old totals)[done], run, done) }
+    invariant every later in to..totals.size { totals[later] == (old totals)[later] }
+
+    prove reason_at(run.boardings, run.alightings, run.seats, to) is none
+    (on, off) = (run.boardings[to], run.alightings[to])
+    staying = load - off
+    edit column = totals[to]
+    spec earlier = column
+    for from, riders in aboard {
+      invariant column.size == to and is_added(column[..from], earlier[..from], run, to)
+      invariant column[from..] == earlier[from..]
+
+      column[from].fewest += max(riders.fewest - staying, 0)
+      column[from].most += min(riders.most, off)
+    }
+
+    for edit riders in aboard {
+      riders = Bounds { fewest: max(riders.fewest - off, 0), most: min(riders.most, staying) }
+    }
+
+    aboard.push(Bounds { fewest: on, most: on })
+    load = staying + on
+  }
+}
+
+spec fn are_reaching(aboard: [Bounds], run: Counts, to: Int) -> Bool {
+  aboard.size == to and every from, riders in aboard {
+    riders.fewest == fewest_reaching(run, from, to)
+      and riders.most == most_reaching(run, from, to)
+      and 0 <= riders.fewest <= run.seats
+      and 0 <= riders.most <= run.seats
+  }
+}
+
+spec fn is_added(column: [Bounds], earlier: [Bounds], run: Counts, to: Int) -> Bool {
+  column.size == earlier.size and every from, trip in column {
+    trip.fewest == earlier[from].fewest + fewest_riders(run, from, to)
+      and trip.most == earlier[from].most + most_riders(run, from, to)
+      and 0 <= fewest_riders(run, from, to) <= run.seats
+      and 0 <= most_riders(run, from, to) <= run.seats
+  }
+}
+
+pub fn are_kept(bounds: [List<Bounds>], exits: [List<Int>]) -> Bool {
+  proved require bounds.size == exits.size
+    and every to, column in bounds { column.size == exits[to].size }
+
+  claim result == every to, column in bounds {
+    every from, trip in column { trip.fewest <= exits[to][from] <= trip.most }
+  }
+
+  for to, column in bounds {
+    for from, trip in column {
+      if not (trip.fewest <= exits[to][from] <= trip.most) { return false }
+    }
+  }
+
+  true
 }

@@ -226,7 +226,7 @@ fn heaviest_of(row: [F64], is_open: [Bool]) -> F64 {
 }
 
 // For each boarding stop and each alighting stop, whether the counts leave room for a rider.
-pub fn open_trips(boardings: [Int], alightings: [Int]) -> List<List<Bool>> {
+fn open_trips(boardings: [Int], alightings: [Int]) -> List<List<Bool>> {
   require boardings.size == alightings.size
 
   claim result.size == boardings.size and every ends in result { ends.size == boardings.size }

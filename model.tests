@@ -108,12 +108,23 @@ data Move { start: Int, end: Int, cost: F64 }
 
 // Whether another rounding with the same counts has fewer riders on unseen trips, or as many and
 // less error. Any other differs by cycles that round trips up and down in turn, so this looks for a
-// cycle that costs less than nothing, by Bellman and Ford's method.
-pub fn can_improve(whole: [F64], fitted: [F64], is_unseen: [Bool], stops: Size) -> Bool {
+// cycle that costs less than nothing, by Bellman and Ford's method. For a period, it has to keep
+// each trip within its range.
+pub fn can_improve(
+  whole: [F64],
+  fitted: [F64],
+  is_unseen: [Bool],
+  stops: Size,
+  ranges: [(Int, Int)] = [],
+) -> Bool {
   var moves = List<Move>()
   for at, riders in whole {
     if riders == fitted[at] { continue }
     other = if riders < fitted[at] { riders + 1.0 } else { riders - 1.0 }
+    if ranges.get(at) is some((fewest, most)) and not (F64(fewest) <= other <= F64(most)) {
+      continue
+    }
+
     error = (other - fitted[at]).abs() - (riders - fitted[at]).abs()
 
     // No cycle's error is as much as 1,000. README.md allows 0.00002 for each trip that differs.

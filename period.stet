@@ -2,7 +2,7 @@
 // are rounded once, so that a light trip isn't rounded away in every run.
 
 import ./bounds { could_carry }
-import ./counts { Counts, could_ride }
+import ./counts { Counts }
 import ./fitting { Fit, PassLimit }
 import ./rounding { max_riders }
 import ./settling { is_triangular, meets_counts, riders_from }
@@ -29,18 +29,9 @@ pub spec fn are_usable(runs: [Counts], stops: Int) -> Bool {
   every run in runs { run.has_stops(stops) and run.is_possible() }
 }
 
-pub spec fn has_room(runs: [Counts], from: Int, to: Int) -> Bool {
-  any run in runs { could_ride(run.boardings, run.alightings, from, to) }
-}
-
 // Whether the table meets the runs' totals, with only as many on a trip as they could have carried.
 pub spec fn is_table_of(table: [F64], runs: [Counts], stops: Int) -> Bool {
   tables.explains(table, total_boardings(runs, stops), total_alightings(runs, stops))
-    and every from in 0..stops {
-      every to in 0..stops {
-        if tables.riders(table, stops, from, to) > 0 { has_room(runs, from, to) }
-      }
-    }
     and every to in 0..stops {
       every from in 0..to {
         could_carry(runs, from, to, tables.riders(table, stops, from, to))
@@ -51,9 +42,7 @@ pub spec fn is_table_of(table: [F64], runs: [Counts], stops: Int) -> Bool {
 spec fn are_exits_of(exits: [List<Int>], runs: [Counts], stops: Int) -> Bool {
   meets_counts(exits, total_boardings(runs, stops), total_alightings(runs, stops))
     and every to, column in exits {
-      every from, riders in column {
-        if riders > 0 { has_room(runs, from, to) }
-      }
+      every from, riders in column { could_carry(runs, from, to, riders) }
     }
 }
 
@@ -71,16 +60,14 @@ pub fn estimate(runs: [Counts], edit table: [F64], stops: Size, max_passes: Pass
   }
 
   sums = sums_of(runs, table, stops, max_passes)
-  is_unseen = table.map(weight => weight == 0.0)
-  proposal = rounding.round(sums.trips, is_unseen, sums.boardings, sums.alightings)
-  is_settled = settling.is_settled(proposal, sums.boardings, sums.alightings)
-  exits = if is_settled { proposal } else { settle_run_by_run(runs, table, stops, max_passes) }
+  rounded = round_sums(sums, runs, table, stops)
+  exits = rounded else settle_run_by_run(runs, table, stops, max_passes)
   tables.write(edit table, exits)
   proof tables.counts_carry_over(table, exits, sums.boardings, sums.alightings)
 
-  // A small gap is enough for the rounding to be settled, unless there are so many trillions of
+  // A small gap is enough for some rounding to do, unless there are so many trillions of
   // riders that adding the floats lost some.
-  is_converged = sums.gap <= fitting.tolerance and is_settled
+  is_converged = sums.gap <= fitting.tolerance and rounded is not none
   Fit { passes: sums.passes, gap: sums.gap, is_converged }
 }
 
@@ -91,55 +78,28 @@ pub fn sums_of(runs: [Counts], survey: [F64], stops: Size, max_passes: PassLimit
   claim result.boardings == total_boardings(runs, stops)
   claim result.alightings == total_alightings(runs, stops)
   claim every total in result.alightings { total <= max_riders }
-  claim is_zero_without_room(result.trips, runs, stops)
+  claim result.trips.size == survey.size
   claim result.passes <= max_passes
 
   var trips = List.filled(survey.size, 0.0), passes: u32 = 0, gap = 0.0
   var boardings = List.filled(stops, 0), alightings = List.filled(stops, 0)
   for at, run in runs {
-    // Both totals cover the runs so far, and no trip has riders unless some run has room for it.
     invariant boardings == total_boardings(runs[..at], stops)
     invariant alightings == total_alightings(runs[..at], stops)
     invariant every total in boardings { 0 <= total <= max_riders }
     invariant every total in alightings { 0 <= total <= max_riders }
-    invariant is_zero_without_room(trips, runs, stops)
 
     var fitted = copy survey
     fit = fitting.fit_as_one_of(runs.size, edit fitted, run.boardings, run.alightings, max_passes)
     passes = max(passes, fit.passes)
     gap += fit.gap
 
-    add_trips(edit trips, fitted, run)
+    for trip, riders in fitted { trips[trip] += riders }
     add_counts(edit boardings, run.boardings)
     add_counts(edit alightings, run.alightings)
   }
 
   Sums { trips, boardings, alightings, passes, gap }
-}
-
-spec fn is_zero_without_room(trips: [F64], runs: [Counts], stops: Int) -> Bool {
-  trips.size == stops * stops and every from in 0..stops {
-    every to in 0..stops { has_room(runs, from, to) or trips[from * stops + to] == 0.0 }
-  }
-}
-
-// Adds only the trips that the run had room for, so that rule doesn't rest on the fit's floats.
-fn add_trips(edit trips: [F64], fitted: [F64], run: Counts) {
-  require run.boardings.size == run.alightings.size
-  require trips.size == fitted.size == run.boardings.size * run.boardings.size
-
-  claim every from in 0..run.boardings.size {
-    every to in 0..run.boardings.size {
-      at = from * run.boardings.size + to
-      could_ride(run.boardings, run.alightings, from, to) or identical(trips[at], (old trips)[at])
-    }
-  }
-
-  stops = run.boardings.size
-  is_open = fitting.open_trips(run.boardings, run.alightings)
-  for at in 0..trips.size {
-    if is_open[at / stops][at % stops] { trips[at] += fitted[at] }
-  }
 }
 
 // It takes two million runs of four billion riders to reach the limit.
@@ -156,9 +116,36 @@ fn add_counts(edit totals: [Int], counts: [Int]) {
   }
 }
 
-// Meets the counts when the rounded sums don't. Settling the totals could put a rider on a trip
-// that no bus had room for, so each run is rounded and settled by itself. What that takes from a
-// trip is owed to it in the later runs, which keeps the errors from adding up.
+// Returns the best rounding of the sums that meets the totals and keeps each trip within its
+// bounds, if there is one. Even a converged fit is slightly off, so a trip that can have 2 riders
+// at most may be fitted as 2.001, which mustn't be rounded up.
+fn round_sums(sums: Sums, runs: [Counts], survey: [F64], stops: Size) -> List<List<Int>>? {
+  proved require are_usable(runs, stops), sums.trips.size == survey.size == stops * stops
+  proved require sums.boardings == total_boardings(runs, stops)
+  proved require sums.alightings == total_alightings(runs, stops)
+
+  claim if result is some(exits) {
+    are_exits_of(exits, runs, stops) and every to, column in exits {
+      every from, riders in column { rounding.is_rounded(riders, sums.trips[from * stops + to]) }
+    }
+  }
+
+  limits = bounds.of_runs(runs, stops)
+  is_unseen = survey.map(weight => weight == 0.0)
+
+  // The plain rounding goes first, so that a period of one run breaks ties as that run does alone.
+  var exits = rounding.round(sums.trips, is_unseen, sums.boardings, sums.alightings)
+  if not bounds.are_kept(limits, exits) {
+    exits = rounding.round(sums.trips, is_unseen, sums.boardings, sums.alightings, limits: limits)
+    if not bounds.are_kept(limits, exits) { return none }
+  }
+
+  if settling.is_settled(exits, sums.boardings, sums.alightings) { exits } else { none }
+}
+
+// Meets the counts when no rounding of the sums will do. Settling the totals could move a rider to
+// another bus, so each run is rounded and settled by itself. What that takes from a trip is owed to
+// it in the later runs, which keeps the errors from adding up.
 //
 // This fits the runs again, since keeping all of their tables would cost every period the memory.
 fn settle_run_by_run(
@@ -181,6 +168,10 @@ fn settle_run_by_run(
     _ = fitting.fit_as_one_of(runs.size, edit fitted, run.boardings, run.alightings, max_passes)
     proposal = rounding.round(fitted, is_unseen, run.boardings, run.alightings, owed)
     ridden = settling.settle(proposal, run.boardings, run.alightings, run.seats)
+    prove every to in 0..stops {
+      total_alightings(runs[..at], stops)[to] <= total_alightings(runs, stops)[to]
+    }
+
     exits = plus(exits, ridden)
     for to, column in ridden {
       for from, riders in column {

@@ -106,17 +106,13 @@ test "on a real route, each trip is the sum of its plainly fitted values, rounde
   expect every at, riders in table { (riders - sums[at]).abs() < 1.0 + slack }
 }
 
-test "no other rounding of the sums has fewer riders on unseen trips, or else less error" (
-  stops: RealStops,
-  seed: u16,
-) {
-  runs = quiet_runs(4, stops, seed)
-  survey = rough_survey(stops, seed)
-  max_passes: PassLimit = each(1, 20, 100_000)
+// Checks that no other rounding of the sums, among those that the runs could have carried, has
+// fewer riders on unseen trips, or else less error.
+fn expect_best_rounding(runs: [Run], survey: [F64], stops: Size, max_passes: PassLimit) {
   var sums = List.filled(survey.size, 0.0), gap = 0.0, passes: u32 = 0
   for run in runs {
     var fitted = copy survey
-    fit = fitting.fit_as_one_of(4, edit fitted, run.boardings, run.alightings, max_passes)
+    fit = fitting.fit_as_one_of(runs.size, edit fitted, run.boardings, run.alightings, max_passes)
     for at, riders in fitted { sums[at] += riders }
     gap += fit.gap
     passes = max(passes, fit.passes)
@@ -128,8 +124,21 @@ test "no other rounding of the sums has fewer riders on unseen trips, or else le
   expect_ridden(table, runs, stops)
   if gap < 1.0 {
     expect every at, riders in table { riders == sums[at].floor() or riders == sums[at].ceil() }
-    expect not can_improve(table, sums, survey.map(weight => weight == 0.0), stops)
+    is_unseen = survey.map(weight => weight == 0.0)
+    expect not can_improve(table, sums, is_unseen, stops, ranges_of(runs, stops))
   }
+}
+
+test "no other rounding of the sums has fewer riders on unseen trips, or else less error" (
+  stops: RealStops,
+  seed: u16,
+) {
+  expect_best_rounding(
+    quiet_runs(4, stops, seed),
+    rough_survey(stops, seed),
+    stops,
+    each(1, 20, 100_000),
+  )
 }
 
 test "runs whose fits don't finish don't cost the others their light trips" {
@@ -174,4 +183,12 @@ test "each trip is between the fewest and the most that the runs allow, converge
   expect fit.is_converged or max_passes < 100_000
   expect_ridden(table, runs, stops)
   for at, (fewest, most) in ranges_of(runs, stops) { expect F64(fewest) <= table[at] <= F64(most) }
+}
+
+test "a short day gets the best rounding that its runs could have carried" (
+  stops: ShortStops,
+  seed: u16,
+) {
+  (runs, survey) = short_day(stops, seed)
+  expect_best_rounding(runs, survey, stops, each(200, 100_000))
 }

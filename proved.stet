@@ -1,6 +1,7 @@
 // This file is only here for its proofs. They check the rules for counts against what a table says
 // about the riders themselves, so a slip in those rules can't go unnoticed.
 
+import ./bounds { could_carry, most_reaching, most_riders }
 import ./counts { Counts, are_possible, could_ride, has_riders_staying, reason_at }
 import ./fitting
 import ./mending { Outcome, used_before, used_of }
@@ -78,6 +79,32 @@ proof fn used_runs_keep_their_fares(stop: Int, runs: [Counts], outcomes: [Outcom
     == fares_at(stop, runs, outcomes, end)
 
   if end > 0 { used_runs_keep_their_fares(stop, runs, outcomes, end - 1) }
+}
+
+// A trip that no run had room for gets nobody.
+pub proof fn carried_riders_had_room(runs: [Counts], stops: Int, from: Int, to: Int, count: Int) {
+  require 0 <= from < to < stops, every run in runs { run.has_stops(stops) }
+  require could_carry(runs, from, to, count), count > 0
+
+  claim any run in runs { could_ride(run.boardings, run.alightings, from, to) }
+
+  prove every run in runs {
+    most_riders(run, from, to) <= 0 or could_ride(run.boardings, run.alightings, from, to)
+  } by {
+    reaching_needs_room(run, stops, from, to)
+  }
+}
+
+proof fn reaching_needs_room(run: Counts, stops: Int, from: Int, to: Int) {
+  require 0 <= from < to < stops, run.has_stops(stops)
+
+  decreases to
+  claim if most_reaching(run, from, to) > 0 {
+    run.boardings[from] > 0
+      and every stop in from + 1..to { has_riders_staying(run.boardings, run.alightings, stop) }
+  }
+
+  if to > from + 1 { reaching_needs_room(run, stops, from, to - 1) }
 }
 
 // Counts that were taken correctly on a real run are never refused.

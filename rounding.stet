@@ -2,6 +2,7 @@
 // every trip is rounded down, and a minimum-cost flow chooses which ones to round up instead.
 
 import graph
+import ./bounds { Bounds }
 import ./settling { is_triangular }
 
 // The table holds floats, which can't count every rider beyond this.
@@ -13,6 +14,8 @@ const parts_per_rider = 1 << 16
 // This outweighs the fractions, so a trip that the survey never saw is rounded up only as a last
 // resort.
 const unseen_cost: u32 = 1 << 31
+
+const unbounded = Bounds { fewest: 0, most: Int.max_value() }
 
 // A trip that could be rounded up, and what that would cost.
 type Candidate { from: Size, to: Size, cost: u32 }
@@ -28,16 +31,23 @@ pub spec fn is_rounded(riders: Int, fitted: F64) -> Bool {
 //
 // `owed` has the riders that earlier roundings took from each trip, if there were any. A trip
 // that's owed some is rounded up the sooner.
+//
+// If there are `limits`, a trip that's fitted outside them is always rounded toward them. The
+// result may then miss the counts at a smaller gap.
 pub fn round(
   table: [F64],
   is_unseen: [Bool],
   boardings: [Int],
   alightings: [Int],
   owed: [F64] = [],
+  limits: [List<Bounds>] = [],
 ) -> List<List<Int>> {
   require boardings.size == alightings.size
   require table.size == boardings.size * boardings.size, is_unseen.size == table.size
   require owed.is_empty() or owed.size == table.size
+
+  proved require limits.is_empty()
+    or (limits.size == boardings.size and every to, column in limits { column.size == to })
 
   claim result.size == boardings.size and is_triangular(result)
   claim every to, column in result {
@@ -60,15 +70,17 @@ pub fn round(
       invariant every candidate in candidates { candidate.can_round_up(table, stops) }
 
       at = from * stops + to
-      riders = whole_part(table[at])
+      whole = whole_part(table[at])
+      fraction = fraction_of(table[at])
+      limit = if limits.is_empty() { unbounded } else { limits[to][from] }
+      riders = if fraction > 0.0 and whole < limit.fewest { whole + 1 } else { whole }
       rounded[at] = riders
 
       // A fit that ran out of passes can overshoot a count, which then has nobody to spare.
       spare_on[from] = max(spare_on[from], riders) - riders
       spare_off[to] = max(spare_off[to], riders) - riders
 
-      fraction = table[at] - F64(riders)
-      if fraction > 0.0 {
+      if fraction > 0.0 and limit.fewest <= whole < limit.most {
         due = if owed.is_empty() { fraction } else { (fraction + owed[at]).clamp(0.0, 1.0) }
         candidates.push(Candidate { from, to, cost: cost_of(due, is_unseen[at]) })
       }
@@ -104,6 +116,17 @@ spec fn Candidate.can_round_up(self, table: [F64], stops: Int) -> Bool {
 
 fn whole_part(fitted: F64) -> Int {
   fitted.to_int(0, max_riders) else panic("a fitted trip has from 0 to 2^53 riders")
+}
+
+fn fraction_of(fitted: F64) -> F64 {
+  claim if result > 0.0 { is_rounded(whole_part(fitted) + 1, fitted) }
+
+  whole = whole_part(fitted)
+  fraction = fitted - F64(whole)
+  prove fitted <= F64(max_riders)
+  prove if fraction > 0.0 { F64(whole) < fitted }
+  prove if fraction > 0.0 { whole < max_riders }
+  fraction
 }
 
 // A stop has far fewer candidates than a u32 can count, so no more spare riders could be used.

@@ -5,7 +5,8 @@
 // The tables here are lists of `exits`, where `exits[to][from]` riders go from one stop to another.
 // Each stop's list only has room for the stops before it.
 
-import ./counts { are_possible, could_ride, has_riders_staying, load_before, reason_at }
+import ./bounds { fewest_reaching, fewest_riders, most_reaching, most_riders }
+import ./counts { Counts, are_possible, load_before, reason_at }
 
 pub spec fn is_triangular(exits: [List<Int>]) -> Bool {
   every to, column in exits { column.size == to }
@@ -76,6 +77,8 @@ pub fn settle(
   proved require are_possible(boardings, alightings, seats)
   proved require proposal.size == boardings.size and is_triangular(proposal)
 
+  spec run = Counts { boardings, alightings, seats }
+
   claim meets_counts(result, boardings, alightings)
   claim every column in result {
     every riders in column { riders <= seats }
@@ -83,7 +86,7 @@ pub fn settle(
 
   claim every to, column in result {
     every from, riders in column {
-      if riders > 0 { could_ride(boardings, alightings, from, to) }
+      fewest_riders(run, from, to) <= riders <= most_riders(run, from, to)
     }
   }
 
@@ -103,9 +106,12 @@ pub fn settle(
     }
 
     invariant every from, riders in aboard {
-      if riders > 0 {
-        boardings[from] > 0
-          and every passed in from + 1..stop { has_riders_staying(boardings, alightings, passed) }
+      fewest_reaching(run, from, stop) <= riders <= most_reaching(run, from, stop)
+    }
+
+    invariant every to, column in exits {
+      every from, riders in column {
+        fewest_riders(run, from, to) <= riders <= most_riders(run, from, to)
       }
     }
 

@@ -136,6 +136,19 @@ func TestAnOrdinaryMonthConverges(t *testing.T) {
 	}
 }
 
+// A day has so few runs that its fit presses many trips against the most that they can carry.
+func TestOrdinaryDaysConverge(t *testing.T) {
+	for seed := 0; seed < 300; seed++ {
+		day := simulate(int64(seed), 5+seed%36, 10+seed%16, 10+seed%50, 0.9)
+		table := slices.Clone(day.survey)
+		report, err := EstimatePeriod(day.runs, 0, table)
+		if err != nil || !report.Fit.Converged {
+			t.Fatalf("day %d: got %+v, %v", seed, report.Fit, err)
+		}
+		checkTable(t, usedTotals(t, day.runs, report), table)
+	}
+}
+
 func TestAMonthWithTrustedBoardingsAgreesWithTheTakings(t *testing.T) {
 	month := fareMonth(1000)
 	for _, passes := range []uint32{DefaultMaxPasses, 5} {
