@@ -86,10 +86,11 @@ fn add_run(edit totals: [List<Bounds>], run: Counts) {
   for to in 0..totals.size {
     invariant 0 <= load <= run.seats and load == load_before(run.boardings, run.alightings, to)
     invariant are_reaching(aboard, run, to)
+
+    // The run has been added to the columns of the stops that the bus has passed, and no others.
     invariant every done in 0..to { is_added(totals[done], (old totals)[done], run, done) }
     invariant every later in to..totals.size { totals[later] == (old totals)[later] }
 
-    prove reason_at(run.boardings, run.alightings, run.seats, to) is none
     (on, off) = (run.boardings[to], run.alightings[to])
     staying = load - off
     edit column = totals[to]

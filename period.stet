@@ -84,6 +84,7 @@ pub fn sums_of(runs: [Counts], survey: [F64], stops: Size, max_passes: PassLimit
   var trips = List.filled(survey.size, 0.0), passes: u32 = 0, gap = 0.0
   var boardings = List.filled(stops, 0), alightings = List.filled(stops, 0)
   for at, run in runs {
+    // Both totals cover the runs so far.
     invariant boardings == total_boardings(runs[..at], stops)
     invariant alightings == total_alightings(runs[..at], stops)
     invariant every total in boardings { 0 <= total <= max_riders }

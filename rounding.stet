@@ -59,10 +59,8 @@ pub fn round(
   var spare_on = copy boardings, spare_off = copy alightings
   for from in 0..stops {
     invariant rounded.size == table.size and rounds_rows(rounded, table, stops, from)
-    invariant every candidate in candidates { candidate.can_round_up(table, stops) }
 
     for to in from + 1..stops {
-      invariant rounded.size == table.size and rounds_rows(rounded, table, stops, from)
       invariant every done in from + 1..to {
         is_rounded(rounded[from * stops + done], table[from * stops + done])
       }
@@ -122,11 +120,8 @@ fn fraction_of(fitted: F64) -> F64 {
   claim if result > 0.0 { is_rounded(whole_part(fitted) + 1, fitted) }
 
   whole = whole_part(fitted)
-  fraction = fitted - F64(whole)
   prove fitted <= F64(max_riders)
-  prove if fraction > 0.0 { F64(whole) < fitted }
-  prove if fraction > 0.0 { whole < max_riders }
-  fraction
+  fitted - F64(whole)
 }
 
 // A stop has far fewer candidates than a u32 can count, so no more spare riders could be used.

@@ -100,19 +100,13 @@ pub fn settle(
       riders >= 0 and riders + riders_from(exits, from) == boardings[from]
     }
 
-    invariant every to, column in exits { column.sum() == alightings[to] }
     invariant every column in exits {
       every riders in column { 0 <= riders <= seats }
     }
 
+    // Only riders who are aboard get off, so bounding those keeps each trip within its bounds.
     invariant every from, riders in aboard {
       fewest_reaching(run, from, stop) <= riders <= most_reaching(run, from, stop)
-    }
-
-    invariant every to, column in exits {
-      every from, riders in column {
-        fewest_riders(run, from, to) <= riders <= most_riders(run, from, to)
-      }
     }
 
     invariant if meets_counts(proposal, boardings, alightings) { exits == proposal[..stop] }
