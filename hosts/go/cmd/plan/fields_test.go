@@ -1,6 +1,8 @@
 package main
 
 import (
+	"fmt"
+	"regexp"
 	"strings"
 	"testing"
 )
@@ -26,5 +28,47 @@ func TestAFieldGivenTwiceIsRefused(t *testing.T) {
 		{twice(saiKung, `"seats": 19`), `route: "seats" is given twice`},
 	} {
 		expectRefusal(t, test.input, "can't read the "+test.want)
+	}
+}
+
+// Each field of each sample is repeated in turn, so this covers any that's added to them. The extra
+// one goes first in its object, where the decoder would overwrite it.
+func TestNoFieldOverwritesAnother(t *testing.T) {
+	for _, sample := range []string{saiKung, morning, fares} {
+		var objects []int // Where each object that's still open begins.
+		for _, match := range regexp.MustCompile(`[{}]|"(\w+)":`).FindAllStringSubmatchIndex(sample, -1) {
+			switch sample[match[0]] {
+			case '{':
+				objects = append(objects, match[1])
+			case '}':
+				objects = objects[:len(objects)-1]
+			default:
+				field, start := sample[match[2]:match[3]], objects[len(objects)-1]
+				for _, spelling := range spellingsOf(field) {
+					input := sample[:start] + `"` + spelling + `" : null, ` + sample[start:]
+					var output strings.Builder
+					err := plan(strings.NewReader(input), &output, &output)
+					message := fmt.Sprint(err)
+					if !strings.Contains(message, "twice") || !strings.Contains(message, `"`+field+`"`) || output.Len() > 0 {
+						t.Errorf("with %s before %s at byte %d, got %v", spelling, field, start, err)
+					}
+				}
+			}
+		}
+	}
+}
+
+// The decoder reads all of these as the same field.
+func spellingsOf(field string) []string {
+	escaped := fmt.Sprintf(`\u%04x%s`, field[0], field[1:])
+	return []string{field, strings.ToUpper(field), strings.ReplaceAll(field, "s", "ſ"), escaped}
+}
+
+func TestANameIsNeverTakenForAField(t *testing.T) {
+	for _, name := range []string{`name`, `on`, `{`, `}}`, `"on": 1, "on": 2`, `x\`, `\":`} {
+		got := runCommand(t, strings.Replace(morning, `"07:20"`, fmt.Sprintf("%q", name), 1))
+		if got.code != 0 || !strings.Contains(got.stderr, "run "+name+" was set aside") {
+			t.Errorf("with a run named %s, got %#v", name, got)
+		}
 	}
 }
