@@ -24,6 +24,7 @@
 10. A period of one possible run gives the same table as that run alone.
 11. If I trust a period's boardings, a mend changes only alightings, and each row adds up to exactly
     the boardings that I gave for the used runs. They aren't trusted unless I say so.
+12. `plan` accounts for every run in my input, or refuses the input.
 
 ## Other rules
 - At each stop, riders get off before others get on, so a full bus can swap all of its riders.

@@ -3,8 +3,6 @@
 package main
 
 import (
-	"bytes"
-	"encoding/json"
 	"errors"
 	"fmt"
 	"io"
@@ -34,16 +32,18 @@ func main() {
 	}
 }
 
-func plan(input io.Reader, output, warnings io.Writer) error {
-	var peeked bytes.Buffer
-	planner := planRun
-	if isPeriod(io.TeeReader(input, &peeked)) {
-		planner = planPeriod
+func plan(source io.Reader, output, warnings io.Writer) error {
+	input, err := io.ReadAll(source)
+	if err != nil {
+		return fmt.Errorf("can't read the input: %w", err)
 	}
-	return planner(io.MultiReader(&peeked, input), output, warnings)
+	if isPeriod(input) {
+		return planPeriod(input, output, warnings)
+	}
+	return planRun(input, output, warnings)
 }
 
-func planRun(input io.Reader, output, warnings io.Writer) error {
+func planRun(input []byte, output, warnings io.Writer) error {
 	run, err := readRoute(input)
 	if err != nil {
 		return fmt.Errorf("can't read the route: %w", err)
@@ -92,25 +92,12 @@ func warnIfUnfinished(warnings io.Writer, fit minibus.Fit) {
 }
 
 // readRoute reads all of the input, which has to be one complete route.
-func readRoute(input io.Reader) (route, error) {
+func readRoute(input []byte) (route, error) {
 	var run route
 	if err := decodeAll(input, &run); err != nil {
 		return route{}, err
 	}
 	return run, run.checkComplete()
-}
-
-// decodeAll reads one JSON value, and refuses an unknown field or anything after the value.
-func decodeAll(input io.Reader, value any) error {
-	decoder := json.NewDecoder(input)
-	decoder.DisallowUnknownFields()
-	if err := decoder.Decode(value); err != nil {
-		return err
-	}
-	if _, err := decoder.Token(); err != io.EOF {
-		return errors.New("more input follows it")
-	}
-	return nil
 }
 
 // checkComplete returns an error for the first field that's null or absent.

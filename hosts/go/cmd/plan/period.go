@@ -1,6 +1,7 @@
 package main
 
 import (
+	"bytes"
 	"encoding/json"
 	"errors"
 	"fmt"
@@ -29,19 +30,19 @@ type periodRun struct {
 }
 
 // isPeriod goes by the fields that the input has. Anything else is read, or refused, as one run.
-func isPeriod(input io.Reader) bool {
+func isPeriod(input []byte) bool {
 	var fields struct {
 		Runs, Allowance, Seats json.RawMessage
 		TrustBoardings         json.RawMessage `json:"trust_boardings"`
 	}
-	if json.NewDecoder(input).Decode(&fields) != nil {
+	if json.NewDecoder(bytes.NewReader(input)).Decode(&fields) != nil {
 		return false
 	}
 	hasSetting := fields.Allowance != nil || fields.TrustBoardings != nil
 	return fields.Runs != nil || (hasSetting && fields.Seats == nil)
 }
 
-func planPeriod(input io.Reader, output, warnings io.Writer) error {
+func planPeriod(input []byte, output, warnings io.Writer) error {
 	period, err := readPeriod(input)
 	if err != nil {
 		return fmt.Errorf("can't read the period: %w", err)
@@ -77,7 +78,7 @@ func planPeriod(input io.Reader, output, warnings io.Writer) error {
 }
 
 // readPeriod reads all of the input, and checks everything in it but the runs' numbers.
-func readPeriod(input io.Reader) (period, error) {
+func readPeriod(input []byte) (period, error) {
 	// An absent field leaves these 0 and false, while a null one makes them nil.
 	read := period{Allowance: new(int64), TrustBoardings: new(bool)}
 	if err := decodeAll(input, &read); err != nil {
