@@ -1,0 +1,48 @@
+package main
+
+import (
+	"strings"
+	"testing"
+)
+
+// The riders are those who board at Market on the way back.
+func circularRoute(riders string) string {
+	return strings.ReplaceAll(`{"seats": 16, "stops": [
+		{"name": "MTR", "on": 4, "off": 0, "survey": [0, 1, 1, 1, 1]},
+		{"name": "Market", "on": 0, "off": 1, "survey": [0, 0, 1, 1, 1]},
+		{"name": "Estate", "on": 0, "off": 1, "survey": [0, 0, 0, 1, 1]},
+		{"name": "Market", "on": RIDERS, "off": 2, "survey": [0, 0, 0, 0, 1]},
+		{"name": "MTR", "on": 0, "off": RIDERS, "survey": [0, 0, 0, 0, 0]}]}`, "RIDERS", riders)
+}
+
+func TestACircularRoutesStopsAreToldApart(t *testing.T) {
+	want := outcome{stdout: `From             To               Riders
+MTR (1 of 2)     Market (1 of 2)  1
+MTR (1 of 2)     Estate           1
+MTR (1 of 2)     Market (2 of 2)  2
+Market (2 of 2)  MTR (2 of 2)     1
+`}
+	if got := runCommand(t, circularRoute("1")); got != want {
+		t.Errorf("got %#v, want %#v", got, want)
+	}
+	expectRefusal(t, circularRoute("17"), "at Market (2 of 2), the bus leaves with more riders than seats")
+}
+
+func TestTheSameRunOnThreeDaysIsToldApart(t *testing.T) {
+	got := runCommand(t, `{"stops": [
+		{"name": "A", "survey": [0, 1, 1]}, {"name": "B", "survey": [0, 0, 1]}, {"name": "C", "survey": [0, 0, 0]}],
+		"runs": [
+		{"name": "07:00", "seats": 19, "on": [5, 2, 0], "off": [0, 3, 4]},
+		{"name": "07:10", "seats": 19, "on": [5, 2, 0], "off": [0, 3, 4]},
+		{"name": "07:00", "seats": 19, "on": [5, 2, 0], "off": [0, 3, 3]},
+		{"name": "07:00", "seats": 19, "on": [5, 2, 0], "off": [0, 3, 4]}]}`)
+	want := outcome{
+		stdout: "From  To  Riders\nA     B   9\nA     C   6\nB     C   6\n",
+		stderr: `plan: run 07:00 (2 of 3) was set aside: at C, riders are still aboard at the end of the route
+plan: 3 runs were used as they were, 0 mended and 1 set aside
+`,
+	}
+	if got != want {
+		t.Errorf("got %#v, want %#v", got, want)
+	}
+}
