@@ -1,6 +1,8 @@
 package main
 
 import (
+	"fmt"
+	"regexp"
 	"strings"
 	"testing"
 )
@@ -45,4 +47,47 @@ plan: 3 runs were used as they were, 0 mended and 1 set aside
 	if got != want {
 		t.Errorf("got %#v, want %#v", got, want)
 	}
+}
+
+// Whatever plan prints, a shared name has to come out as if its place had been typed in by hand. Each
+// value in the samples is spoiled in turn, so this reaches any message that one of them can cause.
+func TestEveryMessageTellsSharedNamesApart(t *testing.T) {
+	var shared, typed []string
+	for _, names := range [][]string{{"Choi Hung", "Ho Chung", "Sai Kung"}, {"07:10", "07:20"}} {
+		for at, name := range names {
+			shared = append(shared, name, "X") // The runs are counted apart from the stops.
+			typed = append(typed, name, fmt.Sprintf("X (%d of %d)", at+1, len(names)))
+		}
+	}
+	for _, input := range append(spoiled(saiKung), spoiled(morning)...) {
+		got := allPrinted(strings.NewReplacer(shared...).Replace(input))
+		if want := allPrinted(strings.NewReplacer(typed...).Replace(input)); got != want {
+			t.Errorf("got %q, want %q", got, want)
+		}
+	}
+}
+
+// spoiled returns the sample, and copies in which one number or one list of them has been changed.
+func spoiled(sample string) []string {
+	inputs := []string{sample}
+	for pattern, values := range map[string][]string{
+		`[\[ ](\d+)`:    {"null", "-1", "1", "99"},
+		`(\[[\d, ]+\])`: {"null", "[]"},
+	} {
+		for _, match := range regexp.MustCompile(pattern).FindAllStringSubmatchIndex(sample, -1) {
+			for _, value := range values {
+				inputs = append(inputs, sample[:match[2]]+value+sample[match[3]:])
+			}
+		}
+	}
+	return inputs
+}
+
+// allPrinted returns plan's warnings, its table and its refusal, together.
+func allPrinted(input string) string {
+	var output strings.Builder
+	if err := plan(strings.NewReader(input), &output, &output); err != nil {
+		output.WriteString(err.Error())
+	}
+	return output.String()
 }
