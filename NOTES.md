@@ -4,6 +4,8 @@
 - **What if the trusted boardings are themselves impossible?** No change to the alightings helps a
   run where someone boards at the last stop, or more board at one stop than the bus has seats. We
   set it aside, whatever the allowance, so all of its fares are missing from the table.
+- **What if a name already looks like a place?** A name that's used once is written as it is. So
+  stops named `Market`, `Market` and `Market (2 of 2)` leave the last two looking the same.
 
 ## Rules that must always hold
 1. The trips from each stop add up to exactly its boardings, and those to it to its alightings. For
@@ -41,4 +43,6 @@
   so the first is named, and with no runs it's refused all the same.
 - `plan` takes its input for a period if it has `"runs"`, or if it has `"allowance"` or
   `"trust_boardings"` and no `"seats"`. A single run with either of those two is refused.
+- Names are shared only if they're exactly the same, so case and spaces count. A stop and a run
+  never share one.
 - The same inputs always give the same table. A tie in rounding may go to either trip.

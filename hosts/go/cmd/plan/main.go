@@ -97,6 +97,7 @@ func readRoute(input []byte) (route, error) {
 	if err := decodeAll(input, &run); err != nil {
 		return route{}, err
 	}
+	labelNames(run.Stops, func(stop *stop) *string { return &stop.Name })
 	return run, run.checkComplete()
 }
 

@@ -49,6 +49,11 @@ plan: 3 runs were used as they were, 0 mended and 1 set aside
 	}
 }
 
+func TestMissingNamesAreNotASharedOne(t *testing.T) {
+	expectRefusal(t, strings.ReplaceAll(circularRoute("1"), "MTR", ""), `can't read the route: a stop has no "name"`)
+	expectRefusal(t, strings.NewReplacer("07:00", "", "07:10", "").Replace(morning), `can't read the period: a run has no "name"`)
+}
+
 // Whatever plan prints, a shared name has to come out as if its place had been typed in by hand. Each
 // value in the samples is spoiled in turn, so this reaches any message that one of them can cause.
 func TestEveryMessageTellsSharedNamesApart(t *testing.T) {

@@ -84,6 +84,8 @@ func readPeriod(input []byte) (period, error) {
 	if err := decodeAll(input, &read); err != nil {
 		return period{}, err
 	}
+	labelNames(read.Stops, func(stop *periodStop) *string { return &stop.Name })
+	labelNames(read.Runs, func(run *periodRun) *string { return &run.Name })
 	switch {
 	case read.Allowance == nil:
 		return period{}, errors.New(`"allowance" is missing`)
