@@ -2,6 +2,7 @@ package main
 
 import (
 	"fmt"
+	"strings"
 	"testing"
 )
 
@@ -38,5 +39,39 @@ func TestASurveyThatIsTheWrongWayRoundGetsAWarning(t *testing.T) {
 				t.Errorf("got %#v, want %#v", got, want)
 			}
 		}
+	}
+}
+
+// This tries every survey that has one or two weights, with a bus that has room and one that hasn't.
+func TestTheWarningComesFirstExactlyWhenOnlyBackwardTripsWereSeen(t *testing.T) {
+	for _, form := range []string{surveyedRun, surveyedPeriod} {
+		for _, seats := range []string{"19", "15"} {
+			for _, weight := range []string{"0", "null", "-1", "5e-324"} {
+				for pair := 0; pair < 16*16; pair++ {
+					checkWarning(t, strings.Replace(form, "19", seats, 1), map[int]string{pair / 16: "7", pair % 16: weight})
+				}
+			}
+		}
+	}
+}
+
+func checkWarning(t *testing.T, form string, weights map[int]string) {
+	t.Helper()
+	cells := strings.Fields(strings.Repeat("0 ", 16))
+	var forward, backward bool
+	for at, weight := range weights {
+		cells[at] = weight
+		if weight == "7" || weight == "5e-324" {
+			way := ".FFF" + "B.FF" + "BB.F" + "BBB."
+			forward, backward = forward || way[at] == 'F', backward || way[at] == 'B'
+		}
+	}
+	row := func(from int) string { return strings.Join(cells[4*from:4*from+4], ", ") }
+
+	var output, warnings strings.Builder
+	err := plan(strings.NewReader(fmt.Sprintf(form, row(0), row(1), row(2), row(3))), &output, &warnings)
+	rest, isWarned := strings.CutPrefix(warnings.String(), backwardWarning)
+	if isWarned != (backward && !forward && err == nil) || strings.Contains(rest, backwardWarning) {
+		t.Errorf("with weights %v, got %v and %q", weights, err, warnings.String())
 	}
 }
