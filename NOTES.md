@@ -43,6 +43,7 @@
   so the first is named, and with no runs it's refused all the same.
 - `plan` takes its input for a period if it has `"runs"`, or if it has `"allowance"` or
   `"trust_boardings"` and no `"seats"`. A single run with either of those two is refused.
+- For the warning about a backward survey, a stop's trip to itself is neither forward nor backward.
 - Names are shared only if they're exactly the same, so case and spaces count. A stop and a run
   never share one.
 - The same inputs always give the same table. A tie in rounding may go to either trip.

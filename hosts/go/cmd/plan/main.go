@@ -63,6 +63,7 @@ func planRun(input []byte, output, warnings io.Writer) error {
 	if err != nil {
 		return withNames(err, run.Stops)
 	}
+	warnIfBackward(warnings, run.Stops)
 	warnIfUnfinished(warnings, fit)
 	return printTrips(output, run.Stops, table)
 }
@@ -83,6 +84,22 @@ func surveyOf(stops []stop) ([]float64, error) {
 		}
 	}
 	return table, nil
+}
+
+// warnIfBackward points out a survey whose rows and columns were probably swapped.
+func warnIfBackward(warnings io.Writer, stops []stop) {
+	var hasForward, hasBackward bool
+	for from, stop := range stops {
+		for to, weight := range stop.Survey {
+			if weight != nil && *weight > 0 {
+				hasForward = hasForward || from < to
+				hasBackward = hasBackward || to < from
+			}
+		}
+	}
+	if hasBackward && !hasForward {
+		fmt.Fprintln(warnings, "plan: the survey only has backward trips, so it was ignored")
+	}
 }
 
 func warnIfUnfinished(warnings io.Writer, fit minibus.Fit) {

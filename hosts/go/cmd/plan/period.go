@@ -73,6 +73,7 @@ func planPeriod(input []byte, output, warnings io.Writer) error {
 	if err != nil {
 		return withNames(err, stops)
 	}
+	warnIfBackward(warnings, stops)
 	printReport(warnings, report, period.Runs, stops)
 	return printTrips(output, stops, table)
 }
