@@ -96,3 +96,22 @@ func allPrinted(input string) string {
 	}
 	return output.String()
 }
+
+func TestChineseNamesAreReadOnlyAsUTF8(t *testing.T) {
+	const island = `{"seats": 19, "stops": [
+		{"name": "中環", "on": 5, "off": 0, "survey": [0, 1, 1]},
+		{"name": "灣仔", "on": 2, "off": 3, "survey": [0, 0, 1]},
+		{"name": "北角", "on": 0, "off": 4, "survey": [0, 0, 0]}]}`
+	want := outcome{stdout: "From  To  Riders\n中環    灣仔  3\n中環    北角  2\n灣仔    北角  2\n"}
+	if got := runCommand(t, island); got != want {
+		t.Errorf("got %#v, want %#v", got, want)
+	}
+
+	big5 := strings.NewReplacer("中環", "\xa4\xa4\xc0\xf4", "灣仔", "\xc6\x57\xa5\x4a", "北角", "\xa5\x5f\xa8\xa4")
+	expectRefusal(t, big5.Replace(island), "can't read the input: it isn't UTF-8")
+}
+
+func TestANameWithATabOrANewlineIsRefused(t *testing.T) {
+	expectRefusal(t, strings.Replace(saiKung, "Ho Chung", `A\tx`, 1), `can't read the route: the name "A\tx" has a control character`)
+	expectRefusal(t, strings.Replace(morning, "07:00", `07:00\nMon`, 1), `can't read the period: the name "07:00\nMon" has a control character`)
+}
