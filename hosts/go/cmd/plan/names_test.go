@@ -1,6 +1,7 @@
 package main
 
 import (
+	"encoding/json"
 	"fmt"
 	"regexp"
 	"strings"
@@ -114,4 +115,56 @@ func TestChineseNamesAreReadOnlyAsUTF8(t *testing.T) {
 func TestANameWithATabOrANewlineIsRefused(t *testing.T) {
 	expectRefusal(t, strings.Replace(saiKung, "Ho Chung", `A\tx`, 1), `can't read the route: the name "A\tx" has a control character`)
 	expectRefusal(t, strings.Replace(morning, "07:00", `07:00\nMon`, 1), `can't read the period: the name "07:00\nMon" has a control character`)
+}
+
+func TestBytesThatAreNotUTF8AreRefusedAnywhere(t *testing.T) {
+	for _, sample := range []string{saiKung, morning} {
+		for at := 0; at <= len(sample); at++ {
+			// These are UTF-16's mark, a character that's cut off, an overlong one and a surrogate.
+			for _, bad := range []string{"\xff\xfe", "\xe4\xb8", "\xc0\xaf", "\xed\xa0\x80"} {
+				if got := allPrinted(sample[:at] + bad + sample[at:]); got != "can't read the input: it isn't UTF-8" {
+					t.Errorf("with %q at byte %d, got %q", bad, at, got)
+				}
+			}
+		}
+	}
+}
+
+// A stop of a single run, a stop of a period and a run, each of which plan prints.
+var printedNames = []struct{ sample, name, kind string }{
+	{saiKung, "Ho Chung", "route"}, {morning, "Ho Chung", "period"}, {morning, "07:10", "period"},
+}
+
+func TestANameIsPrintedAsGivenUnlessItHasAControlCharacter(t *testing.T) {
+	characters := []rune("邨\u3000\u200d\ufffd𨋢")
+	for character := rune(0); character < 0x100; character++ {
+		characters = append(characters, character)
+	}
+	for _, test := range printedNames {
+		for _, character := range characters {
+			name := "A" + string(character) + "x"
+			quoted, err := json.Marshal(name)
+			if err != nil {
+				t.Fatal(err)
+			}
+			got := allPrinted(strings.Replace(test.sample, `"`+test.name+`"`, string(quoted), 1))
+			isRight := strings.Contains(got, name) && strings.Contains(got, "Riders")
+			if character < 0x20 || (0x7f <= character && character < 0xa0) {
+				isRight = got == fmt.Sprintf("can't read the %s: the name %q has a control character", test.kind, name)
+			}
+			if !isRight {
+				t.Errorf("with the name %q, got %q", name, got)
+			}
+		}
+	}
+}
+
+func TestNoOtherRefusalPrintsAControlCharacter(t *testing.T) {
+	for _, test := range printedNames {
+		for _, input := range spoiled(strings.Replace(test.sample, test.name, `A\nx`, 1)) {
+			if got := allPrinted(input); strings.Contains(got, "\n") {
+				t.Errorf("got %q", got)
+			}
+		}
+	}
 }
