@@ -6,6 +6,10 @@
   set it aside, whatever the allowance, so all of its fares are missing from the table.
 - **What if a name already looks like a place?** A name that's used once is written as it is. So
   stops named `Market`, `Market` and `Market (2 of 2)` leave the last two looking the same.
+- **Should other names that are hard to read be refused?** We take the control characters to be
+  Unicode's: U+0000 to U+001F, and U+007F to U+009F. So a name may still have an invisible mark or
+  the line separator U+2028. In a UTF-8 file it may also have an escape for half a character, such
+  as `\ud800`, which is printed as a replacement character.
 
 ## Rules that must always hold
 1. The trips from each stop add up to exactly its boardings, and those to it to its alightings. For

@@ -9,6 +9,7 @@ import (
 	"math"
 	"os"
 	"text/tabwriter"
+	"unicode/utf8"
 
 	"headcounts/minibus"
 )
@@ -36,6 +37,10 @@ func plan(source io.Reader, output, warnings io.Writer) error {
 	input, err := io.ReadAll(source)
 	if err != nil {
 		return fmt.Errorf("can't read the input: %w", err)
+	}
+	// The decoder would turn bad bytes into replacement characters, and carry on.
+	if !utf8.Valid(input) {
+		return errors.New("can't read the input: it isn't UTF-8")
 	}
 	if isPeriod(input) {
 		return planPeriod(input, output, warnings)
@@ -114,7 +119,9 @@ func readRoute(input []byte) (route, error) {
 	if err := decodeAll(input, &run); err != nil {
 		return route{}, err
 	}
-	labelNames(run.Stops, func(stop *stop) *string { return &stop.Name })
+	if err := labelNames(run.Stops, func(stop *stop) *string { return &stop.Name }); err != nil {
+		return route{}, err
+	}
 	return run, run.checkComplete()
 }
 

@@ -85,8 +85,12 @@ func readPeriod(input []byte) (period, error) {
 	if err := decodeAll(input, &read); err != nil {
 		return period{}, err
 	}
-	labelNames(read.Stops, func(stop *periodStop) *string { return &stop.Name })
-	labelNames(read.Runs, func(run *periodRun) *string { return &run.Name })
+	if err := labelNames(read.Stops, func(stop *periodStop) *string { return &stop.Name }); err != nil {
+		return period{}, err
+	}
+	if err := labelNames(read.Runs, func(run *periodRun) *string { return &run.Name }); err != nil {
+		return period{}, err
+	}
 	switch {
 	case read.Allowance == nil:
 		return period{}, errors.New(`"allowance" is missing`)
