@@ -1,9 +1,6 @@
 # Notes
 
 ## Open questions about the spec
-- **What if the trusted boardings are themselves impossible?** No change to the alightings helps a
-  run where someone boards at the last stop, or more board at one stop than the bus has seats. We
-  set it aside, whatever the allowance, so all of its fares are missing from the table.
 - **What if a name already looks like a place?** A name that's used once is written as it is. So
   stops named `Market`, `Market` and `Market (2 of 2)` leave the last two looking the same.
 - **Should other names that are hard to read be refused?** We take the control characters to be
