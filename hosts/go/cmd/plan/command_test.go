@@ -77,3 +77,16 @@ func TestASecondRouteIsNotDropped(t *testing.T) {
 		t.Errorf("got %#v, want %#v", got, want)
 	}
 }
+
+func TestARouteMayHaveNoStops(t *testing.T) {
+	const heading = "From  To  Riders\n"
+	for input, want := range map[string]outcome{
+		`{"seats": 19, "stops": []}`: {stdout: heading},
+		`{"stops": [], "runs": []}`:  {stdout: heading, stderr: "plan: 0 runs were used as they were, 0 mended and 0 set aside\n"},
+	} {
+		if got := runCommand(t, input); got != want {
+			t.Errorf("got %#v, want %#v", got, want)
+		}
+	}
+	expectRefusal(t, `{"stops": []}`, `can't read the route: "seats" is missing`)
+}

@@ -72,3 +72,28 @@ func TestANameIsNeverTakenForAField(t *testing.T) {
 		}
 	}
 }
+
+func TestAFieldMayBeInAnyCase(t *testing.T) {
+	shouted := strings.NewReplacer(`"runs"`, `"Runs"`, `"on"`, `"ON"`).Replace(morning)
+	if got, want := runCommand(t, shouted), runCommand(t, morning); got != want {
+		t.Errorf("got %#v, want %#v", got, want)
+	}
+}
+
+func TestAPeriodsStopHasNoCountsNotEvenNullOnes(t *testing.T) {
+	input := strings.Replace(morning, `"Ho Chung",`, `"Ho Chung", "on": null,`, 1)
+	expectRefusal(t, input, `can't read the period: json: unknown field "on"`)
+}
+
+// The decoder's messages name the Go types, so renaming or embedding one would reword them.
+func TestAValueOfTheWrongTypeIsRefusedInTheDecodersWords(t *testing.T) {
+	const wrong = "json: cannot unmarshal number into Go struct field "
+	for input, want := range map[string]string{
+		`{"stops": [1]}`:                       "route: " + wrong + "route.Stops of type main.stop",
+		`{"stops": [{"name": 1}]}`:             "route: " + wrong + "stop.Stops.Name of type string",
+		`{"runs": [1]}`:                        "period: " + wrong + "period.Runs of type main.periodRun",
+		`{"runs": [], "stops": [{"name": 1}]}`: "period: " + wrong + "periodStop.Stops.Name of type string",
+	} {
+		expectRefusal(t, input, "can't read the "+want)
+	}
+}

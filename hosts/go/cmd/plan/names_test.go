@@ -50,6 +50,29 @@ plan: 3 runs were used as they were, 0 mended and 1 set aside
 	}
 }
 
+func TestNamesThatAreOnlyNearlySharedAreWrittenAsTheyAre(t *testing.T) {
+	const route = `{"seats": 19, "stops": [
+		{"name": %q, "on": 5, "off": 0, "survey": [0, 1, 1]},
+		{"name": %q, "on": 2, "off": 3, "survey": [0, 0, 1]},
+		{"name": %q, "on": 0, "off": 4, "survey": [0, 0, 0]}]}`
+	for input, table := range map[string]string{
+		fmt.Sprintf(route, "Market", "market", "Market "): `From    To       Riders
+Market  market   3
+Market  Market   2
+market  Market   2
+`,
+		fmt.Sprintf(route, "Market", "Market", "Market (2 of 2)"): `From             To               Riders
+Market (1 of 2)  Market (2 of 2)  3
+Market (1 of 2)  Market (2 of 2)  2
+Market (2 of 2)  Market (2 of 2)  2
+`,
+	} {
+		if got, want := runCommand(t, input), (outcome{stdout: table}); got != want {
+			t.Errorf("got %#v, want %#v", got, want)
+		}
+	}
+}
+
 func TestMissingNamesAreNotASharedOne(t *testing.T) {
 	expectRefusal(t, strings.ReplaceAll(circularRoute("1"), "MTR", ""), `can't read the route: a stop has no "name"`)
 	expectRefusal(t, strings.NewReplacer("07:00", "", "07:10", "").Replace(morning), `can't read the period: a run has no "name"`)
