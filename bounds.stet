@@ -1,6 +1,7 @@
 // The fewest and the most riders that a trip has, among all the tables that meet a run's counts.
 
 import ./counts { Counts, load_before, reason_at }
+import ./triangles { Exits, Triangle }
 
 // The fewest and the most riders that a trip can have.
 pub data Bounds { fewest: i128, most: i128 }
@@ -43,8 +44,8 @@ pub spec fn could_carry(runs: [Counts], from: Int, to: Int, riders: Int) -> Bool
     <= runs.sum(run => most_riders(run, from, to))
 }
 
-// Adds up each trip's bounds over the runs. Like a table of exits, the result is `[to][from]`.
-pub fn of_runs(runs: [Counts], stops: Size) -> List<List<Bounds>> {
+// Adds up each trip's bounds over the runs.
+pub fn of_runs(runs: [Counts], stops: Size) -> Triangle<Bounds> {
   proved require every run in runs { run.has_stops(stops) and run.is_possible() }
 
   claim are_bounds_of(result, runs, stops)
@@ -64,7 +65,7 @@ pub fn of_runs(runs: [Counts], stops: Size) -> List<List<Bounds>> {
   totals
 }
 
-pub spec fn are_bounds_of(bounds: [List<Bounds>], runs: [Counts], stops: Int) -> Bool {
+pub spec fn are_bounds_of(bounds: Triangle<Bounds>, runs: [Counts], stops: Int) -> Bool {
   bounds.size == stops and every to, column in bounds {
     column.size == to and every from, trip in column {
       trip.fewest == runs.sum(run => fewest_riders(run, from, to))
@@ -73,7 +74,7 @@ pub spec fn are_bounds_of(bounds: [List<Bounds>], runs: [Counts], stops: Int) ->
   }
 }
 
-fn add_run(edit totals: [List<Bounds>], run: Counts) {
+fn add_run(edit totals: Triangle<Bounds>, run: Counts) {
   proved require run.has_stops(totals.size) and run.is_possible()
   proved require every to, column in totals {
     column.size == to
@@ -130,7 +131,7 @@ spec fn is_added(column: [Bounds], earlier: [Bounds], run: Counts, to: Int) -> B
   }
 }
 
-pub fn are_kept(bounds: [List<Bounds>], exits: [List<Int>]) -> Bool {
+pub fn are_kept(bounds: Triangle<Bounds>, exits: Exits) -> Bool {
   proved require bounds.size == exits.size
     and every to, column in bounds { column.size == exits[to].size }
 

@@ -5,8 +5,9 @@ import ./bounds { could_carry }
 import ./counts { Counts }
 import ./fitting { Fit, PassLimit }
 import ./rounding { max_riders }
-import ./settling { is_triangular, meets_counts, riders_from }
+import ./settling
 import ./tables { is_survey }
+import ./triangles { Exits, is_triangular, meets_counts, riders_from }
 
 // The fitted trips and the counts of some runs, added up.
 pub data Sums {
@@ -39,7 +40,7 @@ pub spec fn is_table_of(table: [F64], runs: [Counts], stops: Int) -> Bool {
     }
 }
 
-spec fn are_exits_of(exits: [List<Int>], runs: [Counts], stops: Int) -> Bool {
+spec fn are_exits_of(exits: Exits, runs: [Counts], stops: Int) -> Bool {
   meets_counts(exits, total_boardings(runs, stops), total_alightings(runs, stops))
     and every to, column in exits {
       every from, riders in column { could_carry(runs, from, to, riders) }
@@ -120,7 +121,7 @@ fn add_counts(edit totals: [Int], counts: [Int]) {
 // Returns the best rounding of the sums that meets the totals and keeps each trip within its
 // bounds, if there is one. Even a converged fit is slightly off, so a trip that can have 2 riders
 // at most may be fitted as 2.001, which mustn't be rounded up.
-fn round_sums(sums: Sums, runs: [Counts], survey: [F64], stops: Size) -> List<List<Int>>? {
+fn round_sums(sums: Sums, runs: [Counts], survey: [F64], stops: Size) -> Exits? {
   proved require are_usable(runs, stops), sums.trips.size == survey.size == stops * stops
   proved require sums.boardings == total_boardings(runs, stops)
   proved require sums.alightings == total_alightings(runs, stops)
@@ -149,12 +150,7 @@ fn round_sums(sums: Sums, runs: [Counts], survey: [F64], stops: Size) -> List<Li
 // it in the later runs, which keeps the errors from adding up.
 //
 // This fits the runs again, since keeping all of their tables would cost every period the memory.
-fn settle_run_by_run(
-  runs: [Counts],
-  survey: [F64],
-  stops: Size,
-  max_passes: PassLimit,
-) -> List<List<Int>> {
+fn settle_run_by_run(runs: [Counts], survey: [F64], stops: Size, max_passes: PassLimit) -> Exits {
   proved require are_usable(runs, stops), is_survey(survey, stops)
   proved require every total in total_alightings(runs, stops) { total <= max_riders }
 
@@ -184,7 +180,7 @@ fn settle_run_by_run(
   exits
 }
 
-fn plus(a: [List<Int>], b: [List<Int>]) -> List<List<Int>> {
+fn plus(a: Exits, b: Exits) -> Exits {
   proved require a.size == b.size, is_triangular(a), is_triangular(b)
   proved require every to, column in a {
     every from, riders in column { 0 <= riders <= max_riders and 0 <= b[to][from] <= max_riders }

@@ -3,7 +3,7 @@
 
 import graph
 import ./bounds { Bounds }
-import ./settling { is_triangular }
+import ./triangles { Exits, Triangle, is_triangular }
 
 // The table holds floats, which can't count every rider beyond this.
 pub const max_riders = (1 << 53) - 1
@@ -25,9 +25,8 @@ pub spec fn is_rounded(riders: Int, fitted: F64) -> Bool {
   0 <= riders <= max_riders and F64(riders - 1) < fitted < F64(riders + 1)
 }
 
-// Returns the rounding that's nearest to the table among those that meet the counts, in the form
-// that `settle` takes. There's always one if the fit's gap is below one rider. Otherwise the result
-// may miss the counts.
+// Returns the rounding that's nearest to the table among those that meet the counts. There's always
+// one if the fit's gap is below one rider. Otherwise the result may miss the counts.
 //
 // `owed` has the riders that earlier roundings took from each trip, if there were any. A trip
 // that's owed some is rounded up the sooner.
@@ -40,8 +39,8 @@ pub fn round(
   boardings: [Int],
   alightings: [Int],
   owed: [F64] = [],
-  limits: [List<Bounds>] = [],
-) -> List<List<Int>> {
+  limits: Triangle<Bounds> = [],
+) -> Exits {
   require boardings.size == alightings.size
   require table.size == boardings.size * boardings.size, is_unseen.size == table.size
   require owed.is_empty() or owed.size == table.size

@@ -1,33 +1,13 @@
 // Makes a proposed table of whole riders match the counts exactly, by driving the route once and
 // letting off only riders who are aboard. Nothing here depends on the floats that led to the
 // proposal, so the counts are met even if the fit ran out of passes.
-//
-// The tables here are lists of `exits`, where `exits[to][from]` riders go from one stop to another.
-// Each stop's list only has room for the stops before it.
 
 import ./bounds { fewest_reaching, fewest_riders, most_reaching, most_riders }
 import ./counts { Counts, are_possible, load_before, reason_at }
-
-pub spec fn is_triangular(exits: [List<Int>]) -> Bool {
-  every to, column in exits { column.size == to }
-}
-
-pub spec fn riders_from(exits: [List<Int>], from: Int) -> Int {
-  exits.sum(column => column.get(from) else 0)
-}
-
-pub spec fn meets_counts(exits: [List<Int>], boardings: [Int], alightings: [Int]) -> Bool {
-  exits.size == boardings.size == alightings.size
-    and is_triangular(exits)
-    and every column in exits {
-      every riders in column { riders >= 0 }
-    }
-    and every to, column in exits { column.sum() == alightings[to] }
-    and every from, count in boardings { riders_from(exits, from) == count }
-}
+import ./triangles { Exits, is_triangular, meets_counts, riders_from }
 
 // Whether a proposal already meets the counts.
-pub fn is_settled(proposal: [List<Int>], boardings: [Int], alightings: [Int]) -> Bool {
+pub fn is_settled(proposal: Exits, boardings: [Int], alightings: [Int]) -> Bool {
   require proposal.size == boardings.size == alightings.size
 
   proved require is_triangular(proposal)
@@ -68,12 +48,7 @@ pub fn is_settled(proposal: [List<Int>], boardings: [Int], alightings: [Int]) ->
   boarded == boardings.map(count => i128(count))
 }
 
-pub fn settle(
-  proposal: [List<Int>],
-  boardings: [Int],
-  alightings: [Int],
-  seats: u32,
-) -> List<List<Int>> {
+pub fn settle(proposal: Exits, boardings: [Int], alightings: [Int], seats: u32) -> Exits {
   proved require are_possible(boardings, alightings, seats)
   proved require proposal.size == boardings.size and is_triangular(proposal)
 
@@ -92,7 +67,7 @@ pub fn settle(
 
   claim if meets_counts(proposal, boardings, alightings) { result == proposal }
 
-  var exits = List<List<Int>>(), aboard = List<Int>()  // The riders aboard, by where they got on.
+  var exits = Exits(), aboard = List<Int>()  // The riders aboard, by where they got on.
   for stop, wanted in proposal {
     invariant exits.size == stop and aboard.size == stop and is_triangular(exits)
     invariant aboard.sum() == load_before(boardings, alightings, stop) and aboard.sum() <= seats
@@ -171,7 +146,7 @@ fn let_off(edit aboard: [Int], wanted: [Int], count: Int) -> List<Int> {
 }
 
 // The riders who get off up to and including one stop are no more than get off on the whole route.
-proof fn leaves_enough(exits: [List<Int>], stop: Int, from: Int) {
+proof fn leaves_enough(exits: Exits, stop: Int, from: Int) {
   require 0 <= from < stop < exits.size, is_triangular(exits)
   require every column in exits {
     every riders in column { riders >= 0 }

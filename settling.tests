@@ -1,7 +1,7 @@
 import ./runs { Party, Stops, run_of }
 
 test "a proposal that meets the counts is kept" {
-  proposal: List<List<Int>> = [[], [1], [0, 3], [4, 0, 2]]
+  proposal: Exits = [[], [1], [0, 3], [4, 0, 2]]
   expect settle(proposal, [5, 3, 2, 0], [0, 1, 3, 6], 19) == proposal
 }
 

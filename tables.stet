@@ -2,7 +2,7 @@
 // The trip from one stop to another is at `from * stops + to`.
 
 import ./rounding { is_rounded, max_riders }
-import ./settling { meets_counts, riders_from }
+import ./triangles { Exits, meets_counts, riders_from }
 
 pub data Trip { from: Size, to: Size }
 
@@ -93,7 +93,7 @@ pub spec fn is_rounding_of(table: [F64], fitted: [F64], stops: Int) -> Bool {
 }
 
 // Overwrites the table with the riders in `exits`.
-pub fn write(edit table: [F64], exits: [List<Int>]) {
+pub fn write(edit table: [F64], exits: Exits) {
   require table.size == exits.size * exits.size
 
   proved require every column in exits {
@@ -106,7 +106,7 @@ pub fn write(edit table: [F64], exits: [List<Int>]) {
   for at in 0..table.size { table[at] = F64(exits[at % stops].get(at / stops) else 0) }
 }
 
-pub spec fn holds(table: [F64], exits: [List<Int>]) -> Bool {
+pub spec fn holds(table: [F64], exits: Exits) -> Bool {
   every from in 0..exits.size {
     every to in 0..exits.size {
       riders(table, exits.size, from, to) == (exits[to].get(from) else 0)
@@ -114,12 +114,7 @@ pub spec fn holds(table: [F64], exits: [List<Int>]) -> Bool {
   }
 }
 
-pub proof fn counts_carry_over(
-  table: [F64],
-  exits: [List<Int>],
-  boardings: [Int],
-  alightings: [Int],
-) {
+pub proof fn counts_carry_over(table: [F64], exits: Exits, boardings: [Int], alightings: [Int]) {
   require meets_counts(exits, boardings, alightings),
     is_whole(table, exits.size),
     holds(table, exits)
@@ -134,7 +129,7 @@ pub proof fn counts_carry_over(
   }
 }
 
-proof fn column_carries_over(table: [F64], exits: [List<Int>], to: Int, end: Int) {
+proof fn column_carries_over(table: [F64], exits: Exits, to: Int, end: Int) {
   require holds(table, exits), 0 <= to < exits.size, 0 <= end <= exits.size
 
   claim range_list(0, end).sum(from => riders(table, exits.size, from, to))
