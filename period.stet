@@ -127,19 +127,19 @@ fn round_sums(sums: Sums, runs: [Counts], survey: [F64], stops: Size) -> Exits? 
   proved require sums.alightings == total_alightings(runs, stops)
 
   claim if result is some(exits) {
-    are_exits_of(exits, runs, stops) and every to, column in exits {
-      every from, riders in column { rounding.is_rounded(riders, sums.trips[from * stops + to]) }
-    }
+    are_exits_of(exits, runs, stops) and rounding.are_rounded(exits, sums.trips, stops)
   }
 
-  limits = bounds.of_runs(runs, stops)
+  trip_bounds = bounds.of_runs(runs, stops)
   is_unseen = survey.map(weight => weight == 0.0)
 
   // The plain rounding goes first, so that a period of one run breaks ties as that run does alone.
   var exits = rounding.round(sums.trips, is_unseen, sums.boardings, sums.alightings)
-  if not bounds.are_kept(limits, exits) {
-    exits = rounding.round(sums.trips, is_unseen, sums.boardings, sums.alightings, limits: limits)
-    if not bounds.are_kept(limits, exits) { return none }
+  if not bounds.are_kept(trip_bounds, exits) {
+    exits = rounding.round_toward_bounds(
+      sums.trips, is_unseen, sums.boardings, sums.alightings, trip_bounds,
+    )
+    if not bounds.are_kept(trip_bounds, exits) { return none }
   }
 
   if settling.is_settled(exits, sums.boardings, sums.alightings) { exits } else { none }
@@ -157,13 +157,15 @@ fn settle_run_by_run(runs: [Counts], survey: [F64], stops: Size, max_passes: Pas
   claim are_exits_of(result, runs, stops)
 
   is_unseen = survey.map(weight => weight == 0.0)
-  var exits = List.filled_by(stops, to => List.filled(to, 0)), owed = List.filled(survey.size, 0.0)
+  var exits = List.filled_by(stops, to => List.filled(to, 0))
+  var owed = List.filled_by(stops, to => List.filled(to, 0.0))
   for at, run in runs {
-    invariant are_exits_of(exits, runs[..at], stops) and owed.size == survey.size
+    invariant are_exits_of(exits, runs[..at], stops)
+    invariant owed.size == stops and is_triangular(owed)
 
     var fitted = copy survey
     _ = fitting.fit_as_one_of(runs.size, edit fitted, run.boardings, run.alightings, max_passes)
-    proposal = rounding.round(fitted, is_unseen, run.boardings, run.alightings, owed)
+    proposal = rounding.round_repaying(fitted, is_unseen, run.boardings, run.alightings, owed)
     ridden = settling.settle(proposal, run.boardings, run.alightings, run.seats)
     prove every to in 0..stops {
       total_alightings(runs[..at], stops)[to] <= total_alightings(runs, stops)[to]
@@ -171,9 +173,7 @@ fn settle_run_by_run(runs: [Counts], survey: [F64], stops: Size, max_passes: Pas
 
     exits = plus(exits, ridden)
     for to, column in ridden {
-      for from, riders in column {
-        owed[from * stops + to] += fitted[from * stops + to] - F64(riders)
-      }
+      for from, riders in column { owed[to][from] += fitted[from * stops + to] - F64(riders) }
     }
   }
 

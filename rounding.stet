@@ -15,7 +15,12 @@ const parts_per_rider = 1 << 16
 // resort.
 const unseen_cost: u32 = 1 << 31
 
-const unbounded = Bounds { fewest: 0, most: Int.max_value() }
+// A trip whose fitted value lies between two whole numbers.
+type Split { from: Size, to: Size, whole: Int, fraction: F64 }
+
+// Which way to round such a trip. With `either` the flow chooses, and prefers the larger shares of
+// a rider, from 0 to 1.
+type Direction = down | up | either(F64)
 
 // A trip that could be rounded up, and what that would cost.
 type Candidate { from: Size, to: Size, cost: u32 }
@@ -25,39 +30,92 @@ pub spec fn is_rounded(riders: Int, fitted: F64) -> Bool {
   0 <= riders <= max_riders and F64(riders - 1) < fitted < F64(riders + 1)
 }
 
+// Whether every forward trip of the table has been rounded.
+pub spec fn are_rounded(exits: Exits, table: [F64], stops: Int) -> Bool {
+  table.size == stops * stops
+    and exits.size == stops
+    and is_triangular(exits)
+    and every to, column in exits {
+      every from, riders in column { is_rounded(riders, table[from * stops + to]) }
+    }
+}
+
 // Returns the rounding that's nearest to the table among those that meet the counts. There's always
 // one if the fit's gap is below one rider. Otherwise the result may miss the counts.
-//
-// `owed` has the riders that earlier roundings took from each trip, if there were any. A trip
-// that's owed some is rounded up the sooner.
-//
-// If there are `limits`, a trip that's fitted outside them is always rounded toward them. The
+pub fn round(table: [F64], is_unseen: [Bool], boardings: [Int], alightings: [Int]) -> Exits {
+  require boardings.size == alightings.size
+  require table.size == boardings.size * boardings.size, is_unseen.size == table.size
+
+  claim are_rounded(result, table, boardings.size)
+
+  round_by(table, is_unseen, boardings, alightings, trip => :either(trip.fraction))
+}
+
+// Like `round`, but a trip that's fitted outside its bounds is always rounded toward them. The
 // result may then miss the counts at a smaller gap.
-pub fn round(
+pub fn round_toward_bounds(
   table: [F64],
   is_unseen: [Bool],
   boardings: [Int],
   alightings: [Int],
-  owed: [F64] = [],
-  limits: Triangle<Bounds> = [],
+  bounds: Triangle<Bounds>,
 ) -> Exits {
   require boardings.size == alightings.size
   require table.size == boardings.size * boardings.size, is_unseen.size == table.size
-  require owed.is_empty() or owed.size == table.size
 
-  proved require limits.is_empty()
-    or (limits.size == boardings.size and every to, column in limits { column.size == to })
+  proved require bounds.size == boardings.size and is_triangular(bounds)
 
-  claim result.size == boardings.size and is_triangular(result)
-  claim every to, column in result {
-    every from, riders in column { is_rounded(riders, table[from * boardings.size + to]) }
-  }
+  claim are_rounded(result, table, boardings.size)
+
+  round_by(table, is_unseen, boardings, alightings, trip => {
+    allowed = bounds[trip.to][trip.from]
+    if trip.whole < allowed.fewest { return :up }
+    if trip.whole >= allowed.most { return :down }
+    :either(trip.fraction)
+  })
+}
+
+// Like `round`, but a trip is rounded up the sooner if it's owed riders that earlier roundings took
+// from it, and the later if they gave it too many.
+pub fn round_repaying(
+  table: [F64],
+  is_unseen: [Bool],
+  boardings: [Int],
+  alightings: [Int],
+  owed: Triangle<F64>,
+) -> Exits {
+  require boardings.size == alightings.size
+  require table.size == boardings.size * boardings.size, is_unseen.size == table.size
+
+  proved require owed.size == boardings.size and is_triangular(owed)
+
+  claim are_rounded(result, table, boardings.size)
+
+  round_by(table, is_unseen, boardings, alightings, trip => {
+    :either((trip.fraction + owed[trip.to][trip.from]).clamp(0.0, 1.0))
+  })
+}
+
+// Rounds each trip in the direction that it's given, and has the flow choose for the rest. This is
+// inline so that the prover can see that `direction_of` is only asked about forward trips.
+inline fn round_by(
+  table: [F64],
+  is_unseen: [Bool],
+  boardings: [Int],
+  alightings: [Int],
+  direction_of: fn(Split) -> Direction,
+) -> Exits {
+  require boardings.size == alightings.size
+  require table.size == boardings.size * boardings.size, is_unseen.size == table.size
+
+  claim are_rounded(result, table, boardings.size)
 
   stops = boardings.size
   var rounded = List.filled(table.size, 0), candidates = List<Candidate>()
   var spare_on = copy boardings, spare_off = copy alightings
   for from in 0..stops {
     invariant rounded.size == table.size and rounds_rows(rounded, table, stops, from)
+    invariant every candidate in candidates { candidate.can_round_up(table, stops) }
 
     for to in from + 1..stops {
       invariant every done in from + 1..to {
@@ -69,18 +127,21 @@ pub fn round(
       at = from * stops + to
       whole = whole_part(table[at])
       fraction = fraction_of(table[at])
-      limit = if limits.is_empty() { unbounded } else { limits[to][from] }
-      riders = if fraction > 0.0 and whole < limit.fewest { whole + 1 } else { whole }
+      var riders = whole
+      if fraction > 0.0 {
+        match direction_of(Split { from, to, whole, fraction }) {
+          :down => {}
+          :up => riders = whole + 1
+          :either(share) =>
+            candidates.push(Candidate { from, to, cost: cost_of(share, is_unseen[at]) })
+        }
+      }
+
       rounded[at] = riders
 
       // A fit that ran out of passes can overshoot a count, which then has nobody to spare.
       spare_on[from] = max(spare_on[from], riders) - riders
       spare_off[to] = max(spare_off[to], riders) - riders
-
-      if fraction > 0.0 and limit.fewest <= whole < limit.most {
-        due = if owed.is_empty() { fraction } else { (fraction + owed[at]).clamp(0.0, 1.0) }
-        candidates.push(Candidate { from, to, cost: cost_of(due, is_unseen[at]) })
-      }
     }
   }
 

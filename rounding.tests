@@ -15,7 +15,7 @@ const shares = table_of(6, [
   (2, 5, 0.4),
 ])
 
-fn round_shares(is_unseen: [Bool]) -> List<List<Int>> {
+fn round_shares(is_unseen: [Bool]) -> Exits {
   round(shares, is_unseen, [1, 1, 1, 0, 0, 0], [0, 0, 0, 1, 1, 1])[3..]
     .map(column => copy column[..3])
 }
@@ -58,9 +58,17 @@ test "one rider is kept off an unseen trip, even if every other rider has to mov
 test "a trip that's owed riders is rounded up, though its share is the smaller" {
   table = table_of(4, [(0, 2, 0.75), (0, 3, 0.25), (1, 2, 0.25), (1, 3, 0.75)])
   debt = each(0.2, 0.3, 40.0)
-  owed = table_of(4, [(0, 2, -debt), (0, 3, debt), (1, 2, debt), (1, 3, -debt)])
-  exits = round(table, List.filled(16, false), [1, 1, 0, 0], [0, 0, 1, 1], owed)
+  owed: Triangle<F64> = [[], [0.0], [-debt, debt], [debt, -debt, 0.0]]
+  exits = round_repaying(table, List.filled(16, false), [1, 1, 0, 0], [0, 0, 1, 1], owed)
   expect exits[2] == if debt > 0.25 { [0, 1] } else { [1, 0] }
+}
+
+test "a trip that's fitted outside its bounds is rounded toward them, whatever its share" {
+  table = table_of(4, [(0, 2, 0.75), (0, 3, 0.25), (1, 2, 0.25), (1, 3, 0.75)])
+  var bounds = List.filled_by(4, to => List.filled(to, Bounds { fewest: 0, most: 1 }))
+  if each(true, false) { bounds[2][0].most = 0 } else { bounds[2][1].fewest = 1 }
+  exits = round_toward_bounds(table, List.filled(16, false), [1, 1, 0, 0], [0, 0, 1, 1], bounds)
+  expect exits[2] == [0, 1] and exits[3] == [1, 0, 0]
 }
 
 test "a table can have more riders than any one bus" {
