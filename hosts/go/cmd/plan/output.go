@@ -8,29 +8,19 @@ import (
 	"headcounts/minibus"
 )
 
-func printTrips(output io.Writer, stops []stop, table []float64) error {
+func printTrips(output io.Writer, stops []string, table []float64) error {
 	columns := tabwriter.NewWriter(output, 0, 0, 2, ' ', 0)
 	fmt.Fprintln(columns, "From\tTo\tRiders")
 	for at, riders := range table {
 		if riders > 0 {
-			fmt.Fprintf(columns, "%s\t%s\t%.0f\n", stops[at/len(stops)].Name, stops[at%len(stops)].Name, riders)
+			fmt.Fprintf(columns, "%s\t%s\t%.0f\n", stops[at/len(stops)], stops[at%len(stops)], riders)
 		}
 	}
 	return columns.Flush()
 }
 
-// warnIfBackward points out a survey whose rows and columns were probably swapped.
-func warnIfBackward(warnings io.Writer, stops []stop) {
-	var hasForward, hasBackward bool
-	for from, stop := range stops {
-		for to, weight := range stop.Survey {
-			if weight != nil && *weight > 0 {
-				hasForward = hasForward || from < to
-				hasBackward = hasBackward || to < from
-			}
-		}
-	}
-	if hasBackward && !hasForward {
+func warnIfBackward(warnings io.Writer, survey survey) {
+	if survey.isBackward() {
 		fmt.Fprintln(warnings, "plan: the survey only has backward trips, so it was ignored")
 	}
 }

@@ -18,6 +18,8 @@ type period struct {
 	Runs           []periodRun
 }
 
+// A periodStop has no counts, so that the decoder refuses any. It can't be embedded in a single run's
+// stop either, since the decoder's messages would then name it.
 type periodStop struct {
 	Name   string
 	Survey []*float64
@@ -43,22 +45,18 @@ func isPeriod(input []byte) bool {
 }
 
 func planPeriod(input []byte, output, warnings io.Writer) error {
-	period, err := readPeriod(input)
+	period, survey, err := readPeriod(input)
 	if err != nil {
 		return fmt.Errorf("can't read the period: %w", err)
 	}
-	var stops []stop
-	for _, each := range period.Stops {
-		stops = append(stops, stop{Name: each.Name, Survey: each.Survey})
-	}
-	table, err := surveyOf(stops)
+	table, err := survey.table()
 	if err != nil {
 		return err
 	}
 
 	var runs []minibus.Counts
 	for _, run := range period.Runs {
-		counts, err := run.counts(stops)
+		counts, err := run.counts(survey.names)
 		if err != nil {
 			return fmt.Errorf("can't read the period: in run %s, %w", run.Name, err)
 		}
@@ -71,55 +69,62 @@ func planPeriod(input []byte, output, warnings io.Writer) error {
 	}
 	report, err := estimate(runs, uint64(*period.Allowance), table)
 	if err != nil {
-		return withNames(err, stops)
+		return survey.withNames(err)
 	}
-	warnIfBackward(warnings, stops)
-	printReport(warnings, report, period.Runs, stops)
-	return printTrips(output, stops, table)
+	warnIfBackward(warnings, survey)
+	printReport(warnings, report, period.Runs, survey)
+	return printTrips(output, survey.names, table)
 }
 
-// readPeriod reads all of the input, and checks everything in it but the runs' numbers.
-func readPeriod(input []byte) (period, error) {
+// readPeriod reads all of the input, and checks everything in it but the survey's and the runs'
+// numbers.
+func readPeriod(input []byte) (period, survey, error) {
 	// An absent field leaves these 0 and false, while a null one makes them nil.
 	read := period{Allowance: new(int64), TrustBoardings: new(bool)}
 	if err := decodeAll(input, &read); err != nil {
-		return period{}, err
+		return period{}, survey{}, err
 	}
 	if err := labelNames(read.Stops, func(stop *periodStop) *string { return &stop.Name }); err != nil {
-		return period{}, err
+		return period{}, survey{}, err
 	}
 	if err := labelNames(read.Runs, func(run *periodRun) *string { return &run.Name }); err != nil {
-		return period{}, err
+		return period{}, survey{}, err
 	}
-	switch {
-	case read.Allowance == nil:
-		return period{}, errors.New(`"allowance" is missing`)
-	case *read.Allowance < 0:
-		return period{}, errors.New(`"allowance" is negative`)
-	case read.TrustBoardings == nil:
-		return period{}, errors.New(`"trust_boardings" is missing`)
-	case read.Stops == nil:
-		return period{}, errors.New(`"stops" is missing`)
-	case read.Runs == nil:
-		return period{}, errors.New(`"runs" is missing`)
+	if err := read.checkOwnFields(); err != nil {
+		return period{}, survey{}, err
 	}
+	var surveyed survey
 	for _, stop := range read.Stops {
-		switch {
-		case stop.Name == "":
-			return period{}, errors.New(`a stop has no "name"`)
-		case stop.Survey == nil:
-			return period{}, fmt.Errorf(`at %s, "survey" is missing`, stop.Name)
+		if err := surveyed.addStop(stop.Name, stop.Survey); err != nil {
+			return period{}, survey{}, err
 		}
 	}
 	for _, run := range read.Runs {
 		if run.Name == "" {
-			return period{}, errors.New(`a run has no "name"`)
+			return period{}, survey{}, errors.New(`a run has no "name"`)
 		}
 	}
-	return read, nil
+	return read, surveyed, nil
 }
 
-func (run periodRun) counts(stops []stop) (minibus.Counts, error) {
+// checkOwnFields checks the period's fields, without looking inside its stops or its runs.
+func (period period) checkOwnFields() error {
+	switch {
+	case period.Allowance == nil:
+		return errors.New(`"allowance" is missing`)
+	case *period.Allowance < 0:
+		return errors.New(`"allowance" is negative`)
+	case period.TrustBoardings == nil:
+		return errors.New(`"trust_boardings" is missing`)
+	case period.Stops == nil:
+		return errors.New(`"stops" is missing`)
+	case period.Runs == nil:
+		return errors.New(`"runs" is missing`)
+	}
+	return nil
+}
+
+func (run periodRun) counts(stops []string) (minibus.Counts, error) {
 	if run.Seats == nil {
 		return minibus.Counts{}, errors.New(`"seats" is missing`)
 	}
@@ -134,7 +139,7 @@ func (run periodRun) counts(stops []stop) (minibus.Counts, error) {
 	return minibus.Counts{Boardings: on, Alightings: off, Seats: *run.Seats}, nil
 }
 
-func countAtEach(stops []stop, field string, counts []*int64) ([]int64, error) {
+func countAtEach(stops []string, field string, counts []*int64) ([]int64, error) {
 	switch {
 	case counts == nil:
 		return nil, fmt.Errorf("%q is missing", field)
@@ -144,22 +149,22 @@ func countAtEach(stops []stop, field string, counts []*int64) ([]int64, error) {
 	heads := make([]int64, len(counts))
 	for at, count := range counts {
 		if count == nil {
-			return nil, fmt.Errorf("at %s, %q is missing", stops[at].Name, field)
+			return nil, missingAt(stops[at], field)
 		}
 		heads[at] = *count
 	}
 	return heads, nil
 }
 
-func printReport(warnings io.Writer, report minibus.Report, runs []periodRun, stops []stop) {
+func printReport(warnings io.Writer, report minibus.Report, runs []periodRun, survey survey) {
 	tally := map[minibus.Use]int{}
 	for at, outcome := range report.Runs {
 		tally[outcome.Use]++
 		switch outcome.Use {
 		case minibus.Mended:
-			fmt.Fprintf(warnings, "plan: run %s was mended by %d: %v\n", runs[at].Name, outcome.MendSize, withNames(outcome.Fault, stops))
+			fmt.Fprintf(warnings, "plan: run %s was mended by %d: %v\n", runs[at].Name, outcome.MendSize, survey.withNames(outcome.Fault))
 		case minibus.SetAside:
-			fmt.Fprintf(warnings, "plan: run %s was set aside: %v\n", runs[at].Name, withNames(outcome.Fault, stops))
+			fmt.Fprintf(warnings, "plan: run %s was set aside: %v\n", runs[at].Name, survey.withNames(outcome.Fault))
 		}
 	}
 	warnIfUnfinished(warnings, report.Fit)

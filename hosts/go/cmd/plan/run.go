@@ -8,7 +8,8 @@ import (
 	"headcounts/minibus"
 )
 
-// The numbers are pointers because the decoder would take a null or an absent one for zero.
+// A route is the input for a single run. The numbers are pointers because the decoder would take a
+// null or an absent one for zero.
 type route struct {
 	Seats *uint32
 	Stops []stop
@@ -21,11 +22,11 @@ type stop struct {
 }
 
 func planRun(input []byte, output, warnings io.Writer) error {
-	run, err := readRoute(input)
+	run, survey, err := readRoute(input)
 	if err != nil {
 		return fmt.Errorf("can't read the route: %w", err)
 	}
-	table, err := surveyOf(run.Stops)
+	table, err := survey.table()
 	if err != nil {
 		return err
 	}
@@ -38,44 +39,34 @@ func planRun(input []byte, output, warnings io.Writer) error {
 
 	fit, err := minibus.Estimate(counts, table)
 	if err != nil {
-		return withNames(err, run.Stops)
+		return survey.withNames(err)
 	}
-	warnIfBackward(warnings, run.Stops)
+	warnIfBackward(warnings, survey)
 	warnIfUnfinished(warnings, fit)
-	return printTrips(output, run.Stops, table)
+	return printTrips(output, survey.names, table)
 }
 
-// readRoute reads all of the input, which has to be one complete route.
-func readRoute(input []byte) (route, error) {
+// readRoute reads all of the input, which has to be one route with no field null or absent.
+func readRoute(input []byte) (route, survey, error) {
 	var run route
 	if err := decodeAll(input, &run); err != nil {
-		return route{}, err
+		return route{}, survey{}, err
 	}
 	if err := labelNames(run.Stops, func(stop *stop) *string { return &stop.Name }); err != nil {
-		return route{}, err
+		return route{}, survey{}, err
 	}
-	return run, run.checkComplete()
-}
-
-// checkComplete returns an error for the first field that's null or absent.
-func (run route) checkComplete() error {
 	switch {
 	case run.Seats == nil:
-		return errors.New(`"seats" is missing`)
+		return route{}, survey{}, errors.New(`"seats" is missing`)
 	case run.Stops == nil:
-		return errors.New(`"stops" is missing`)
+		return route{}, survey{}, errors.New(`"stops" is missing`)
 	}
+	var surveyed survey
 	for _, stop := range run.Stops {
-		switch {
-		case stop.Name == "":
-			return errors.New(`a stop has no "name"`)
-		case stop.On == nil:
-			return fmt.Errorf(`at %s, "on" is missing`, stop.Name)
-		case stop.Off == nil:
-			return fmt.Errorf(`at %s, "off" is missing`, stop.Name)
-		case stop.Survey == nil:
-			return fmt.Errorf(`at %s, "survey" is missing`, stop.Name)
+		err := surveyed.addStop(stop.Name, stop.Survey, stopCount{"on", stop.On}, stopCount{"off", stop.Off})
+		if err != nil {
+			return route{}, survey{}, err
 		}
 	}
-	return nil
+	return run, surveyed, nil
 }
