@@ -84,10 +84,10 @@ func readPeriod(input []byte) (period, survey, error) {
 	if err := decodeAll(input, &read); err != nil {
 		return period{}, survey{}, err
 	}
-	if err := labelNames(read.Stops, func(stop *periodStop) *string { return &stop.Name }); err != nil {
+	if err := checkAndLabelNames(read.Stops, func(stop *periodStop) *string { return &stop.Name }); err != nil {
 		return period{}, survey{}, err
 	}
-	if err := labelNames(read.Runs, func(run *periodRun) *string { return &run.Name }); err != nil {
+	if err := checkAndLabelNames(read.Runs, func(run *periodRun) *string { return &run.Name }); err != nil {
 		return period{}, survey{}, err
 	}
 	if err := read.checkOwnFields(); err != nil {

@@ -52,7 +52,7 @@ func readRoute(input []byte) (route, survey, error) {
 	if err := decodeAll(input, &run); err != nil {
 		return route{}, survey{}, err
 	}
-	if err := labelNames(run.Stops, func(stop *stop) *string { return &stop.Name }); err != nil {
+	if err := checkAndLabelNames(run.Stops, func(stop *stop) *string { return &stop.Name }); err != nil {
 		return route{}, survey{}, err
 	}
 	switch {
