@@ -1,6 +1,7 @@
 import random
 import ./model { gap_of, plain_fit }
 import ./runs { Crowd, Party, RealStops, Stops, real_run, rough_survey, run_of, table_of }
+import ./totals { expect_forward_only, totals_for, totals_of }
 
 fn fitted(survey: [F64], boardings: [Int], alightings: [Int]) -> List<F64> {
   var table = copy survey
@@ -80,15 +81,10 @@ test "a flat survey mixes the riders evenly" (stops: Stops, parties: List<Party>
 test "any survey is fitted to both counts" (stops: Stops, parties: List<Party>, seed: u8) {
   run = run_of(stops, parties)
   table = fitted(rough_survey(stops, seed), run.boardings, run.alightings)
-  var on = List.filled(stops, 0.0), off = List.filled(stops, 0.0)
-  for at, riders in table {
-    expect if at / stops < at % stops { riders >= 0.0 } else { riders == 0.0 }
-    on[at / stops] += riders
-    off[at % stops] += riders
-  }
-
-  expect is_near(on, run.boardings.map(count => F64(count)))
-  expect is_near(off, run.alightings.map(count => F64(count)))
+  expect_forward_only(table, stops)
+  (on, off) = totals_of(table, stops)
+  (boardings, alightings) = totals_for(run)
+  expect is_near(on, boardings) and is_near(off, alightings)
 }
 
 // A few of these need tens of thousands of passes, so both fits are cut short at the same one.

@@ -2,6 +2,7 @@ import random
 import ./mending { Mend }
 import ./model { can_improve, plain_fit }
 import ./runs { Crowd, Party, RealStops, Run, Stops, bus, real_run, rough_survey, run_of, table_of }
+import ./totals { expect_meets_counts }
 
 test "counts are accepted, or refused with a reason" {
   check_counts([2, 0], [0, 2], 19)
@@ -16,19 +17,6 @@ fn estimated(run: Run, survey: [F64]) -> List<F64> {
   var table = copy survey
   expect estimate(run.boardings, run.alightings, u32.max_value(), edit table).is_converged
   table
-}
-
-fn expect_meets_counts(table: [F64], run: Run) {
-  var on = List.filled(run.stops, 0), off = List.filled(run.stops, 0)
-  for at, cell in table {
-    (from, to) = (at / run.stops, at % run.stops)
-    riders = cell.to_int() else panic("{cell} riders")
-    expect F64(riders) == cell and if from < to { riders >= 0 } else { riders == 0 }
-    on[from] += riders
-    off[to] += riders
-  }
-
-  expect on == run.boardings and off == run.alightings
 }
 
 test "a survey becomes whole riders" {

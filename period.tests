@@ -1,24 +1,19 @@
 import random
 import ./minibus
 import ./model { can_improve, gap_of, plain_fit, ranges_of }
-import ./runs { Crowd, Party, RealStops, Run, Stops, bus, real_run, rough_survey, run_of, table_of }
+import ./runs {
+  Crowd, Party, RealStops, Run, Stops, bus, real_run, rough_survey, run_of, sum_of, table_of,
+}
+import ./totals { expect_meets_counts }
 
 fn counts_of(run: Run) -> Counts { bus(run.boardings, run.alightings, u32.max_value()) }
 
 // Checks the rules that hold whether or not the fit converged.
 fn expect_ridden(table: [F64], runs: [Run], stops: Size) {
-  var on = List.filled(stops, 0), off = List.filled(stops, 0)
-  for at, cell in table {
-    (from, to) = (at / stops, at % stops)
-    riders = cell.to_int() else panic("{cell} riders")
-    expect F64(riders) == cell and riders >= 0
-    expect riders == 0 or runs.any(run => model.could_ride(run, from, to))
-    on[from] += riders
-    off[to] += riders
+  expect_meets_counts(table, sum_of(runs, stops))
+  for at, riders in table {
+    expect riders == 0.0 or runs.any(run => model.could_ride(run, at / stops, at % stops))
   }
-
-  expect on == List.filled_by(stops, stop => runs.sum(run => run.boardings[stop]))
-  expect off == List.filled_by(stops, stop => runs.sum(run => run.alightings[stop]))
 }
 
 test "the sums are rounded once" {

@@ -1,6 +1,7 @@
 import ./fitting
 import ./model { can_improve }
 import ./runs { Party, Run, rough_survey, run_of, table_of }
+import ./totals { expect_meets_counts, totals_for, totals_of }
 
 // Three stops send one rider each to three later ones. In each row, every share is below a half.
 const shares = table_of(6, [
@@ -91,16 +92,6 @@ fn score(whole: [F64], fitted: [F64], is_unseen: [Bool]) -> (Int, F64) {
   (unseen, error)
 }
 
-fn meets(whole: [F64], run: Run) -> Bool {
-  var on = List.filled(run.stops, 0.0), off = List.filled(run.stops, 0.0)
-  for at, riders in whole {
-    on[at / run.stops] += riders
-    off[at % run.stops] += riders
-  }
-
-  on == run.boardings.map(count => F64(count)) and off == run.alightings.map(count => F64(count))
-}
-
 // Tries every way of rounding each trip up or down, and keeps those that meet the counts.
 fn roundings(fitted: [F64], run: Run) -> List<List<F64>> {
   var open = List<Int>(), found = List<List<F64>>()
@@ -111,7 +102,7 @@ fn roundings(fitted: [F64], run: Run) -> List<List<F64>> {
   for choice in 0..1 << open.size {
     var whole = fitted.map(riders => riders.floor())
     for bit, at in open { whole[at] += F64((choice >> bit) & 1) }
-    if meets(whole, run) { found.push(whole) }
+    if totals_of(whole, run.stops) == totals_for(run) { found.push(whole) }
   }
 
   found
@@ -139,7 +130,7 @@ test "no other rounding that meets the counts is better" (parties: List<Party>, 
 
   exits = round(fitted, is_unseen, run.boardings, run.alightings)
   whole = List.filled_by(25, at => F64(exits[at % 5].get(at / 5) else 0))
-  expect meets(whole, run)
+  expect_meets_counts(whole, run)
   expect every at, riders in whole { riders == fitted[at].floor() or riders == fitted[at].ceil() }
 
   (unseen, error) = score(whole, fitted, is_unseen)

@@ -31,6 +31,16 @@ pub fn run_of(stops: Size, parties: [Party]) -> Run {
   run
 }
 
+// The counts and the trips of several runs, added up.
+pub fn sum_of(runs: [Run], stops: Size) -> Run {
+  Run {
+    stops,
+    boardings: List.filled_by(stops, stop => runs.sum(run => run.boardings[stop])),
+    alightings: List.filled_by(stops, stop => runs.sum(run => run.alightings[stop])),
+    trips: List.filled_by(stops * stops, at => runs.sum(run => run.trips[at])),
+  }
+}
+
 pub fn bus(boardings: [Int], alightings: [Int], seats: u32 = 19) -> Counts {
   Counts { boardings, alightings, seats }
 }
