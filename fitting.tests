@@ -1,6 +1,8 @@
-import random
 import ./model { gap_of, plain_fit }
-import ./runs { Crowd, Party, RealStops, Stops, real_run, rough_survey, run_of, table_of }
+import ./runs {
+  Crowd, Party, RealStops, Stops, each_spread_survey, real_run, rough_survey, run_of, scaled_up,
+  table_of,
+}
 import ./totals { expect_forward_only, totals_for, totals_of }
 
 fn fitted(survey: [F64], boardings: [Int], alightings: [Int]) -> List<F64> {
@@ -147,16 +149,12 @@ test "momentum doesn't run away, with extreme weights and counts and a goal that
   parties: List<Party>,
   seed: u16,
 ) {
-  run = run_of(stops, parties)
-  scale = each(1, u32.max_value() / max(run.boardings.sum(), 1))
-  boardings = run.boardings.map(count => count * scale)
-  alightings = run.alightings.map(count => count * scale)
+  var run = run_of(stops, parties)
+  if each(false, true) { run = scaled_up(run) }
 
-  var rng = random.new(seed)
-  digits = each(1, 12, 308)
-  var table = List.filled_by(stops * stops, _ => F64(10).pow(F64(rng.between(-digits, digits))))
+  var table = each_spread_survey(stops, seed)
   var plain = copy table
-  start = fit(edit plain, boardings, alightings, 20_000)
-  result = fit_as_one_of(1 << 40, edit table, boardings, alightings, 20_000)
+  start = fit(edit plain, run.boardings, run.alightings, 20_000)
+  result = fit_as_one_of(1 << 40, edit table, run.boardings, run.alightings, 20_000)
   expect table.all(riders => riders.is_finite()) and result.is_converged == start.is_converged
 }

@@ -1,7 +1,10 @@
 import random
 import ./mending { Mend }
 import ./model { can_improve, plain_fit }
-import ./runs { Crowd, Party, RealStops, Run, Stops, bus, real_run, rough_survey, run_of, table_of }
+import ./runs {
+  Crowd, Party, RealStops, Run, Stops, bus, each_spread_survey, powers_of_ten, real_run,
+  rough_survey, run_of, scaled_up, scattered_survey, table_of,
+}
 import ./totals { expect_meets_counts }
 
 test "counts are accepted, or refused with a reason" {
@@ -120,15 +123,9 @@ test "the counts are met whatever the weights, their size or the passes" (
   weights: List<F64>,
 ) {
   var run = run_of(stops, parties)
-  scale = each(1, u32.max_value() / max(run.boardings.sum(), 1))
-  run.boardings = run.boardings.map(count => count * scale)
-  run.alightings = run.alightings.map(count => count * scale)
+  if each(false, true) { run = scaled_up(run) }
 
-  var table = List.filled(stops * stops, 0.0)
-  for at, weight in weights {
-    if weight.is_finite() { table[at * 11 % table.size] = weight.abs() }
-  }
-
+  var table = scattered_survey(stops, weights)
   _ = estimate(run.boardings, run.alightings, u32.max_value(), edit table, each(1, 300))
   expect_meets_counts(table, run)
 }
@@ -253,13 +250,10 @@ test "no check at run time fails on a real route with extreme weights and counts
   crowd: Crowd,
   seed: u16,
 ) {
-  var run = real_run(stops, crowd, seed), rng = random.new(seed)
-  scale = each(1, u32.max_value() / max(run.boardings.sum(), 1))
-  run.boardings = run.boardings.map(count => count * scale)
-  run.alightings = run.alightings.map(count => count * scale)
+  var run = real_run(stops, crowd, seed)
+  if each(false, true) { run = scaled_up(run) }
 
-  digits = each(1, 12, 308)
-  var table = List.filled_by(stops * stops, _ => F64(10).pow(F64(rng.between(-digits, digits))))
+  var table = each_spread_survey(stops, seed)
   _ = estimate(run.boardings, run.alightings, u32.max_value(), edit table, 1000)
   expect_meets_counts(table, run)
 }
@@ -295,8 +289,8 @@ test "a survey that saw every trip gives them back, however much it favors some 
   }
 
   digits = each(3, 10, 90)
-  bias_on = List.filled_by(stops, _ => F64(10).pow(F64(rng.between(-digits, digits))))
-  bias_off = List.filled_by(stops, _ => F64(10).pow(F64(rng.between(-digits, digits))))
+  bias_on = powers_of_ten(stops, digits, edit rng)
+  bias_off = powers_of_ten(stops, digits, edit rng)
   survey =
     List.filled_by(stops * stops, at => run.trips[at] * bias_on[at / stops] * bias_off[at % stops])
   expect estimated(run, survey) == run.trips

@@ -2,7 +2,8 @@ import random
 import ./minibus
 import ./model { can_improve, gap_of, plain_fit, ranges_of }
 import ./runs {
-  Crowd, Party, RealStops, Run, Stops, bus, real_run, rough_survey, run_of, sum_of, table_of,
+  Crowd, Party, RealStops, Run, Stops, bus, real_run, rough_survey, run_of, scaled_up,
+  scattered_survey, sum_of, table_of,
 }
 import ./totals { expect_meets_counts }
 
@@ -63,18 +64,9 @@ test "the totals are met and nobody changes buses, whatever the weights, the rid
   weights: List<F64>,
 ) {
   var runs = buses.map(parties => run_of(stops, parties))
-  is_huge = each(false, true)
-  for edit run in runs {
-    scale = if is_huge { u32.max_value() / max(run.boardings.sum(), 1) } else { 1 }
-    run.boardings = run.boardings.map(count => count * scale)
-    run.alightings = run.alightings.map(count => count * scale)
-  }
+  if each(false, true) { runs = runs.map(run => scaled_up(run)) }
 
-  var table = List.filled(stops * stops, 0.0)
-  for at, weight in weights {
-    if weight.is_finite() { table[at * 11 % table.size] = weight.abs() }
-  }
-
+  var table = scattered_survey(stops, weights)
   _ = estimate(runs.map(run => counts_of(run)), edit table, stops, each(1, 300))
   expect_ridden(table, runs, stops)
 }

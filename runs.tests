@@ -31,6 +31,18 @@ pub fn run_of(stops: Size, parties: [Party]) -> Run {
   run
 }
 
+// The same run, with its riders multiplied until they number nearly 2^32, the most that a bus
+// seats.
+pub fn scaled_up(run: Run) -> Run {
+  scale = u32.max_value() / max(run.boardings.sum(), 1)
+  Run {
+    stops: run.stops,
+    boardings: run.boardings.map(count => count * scale),
+    alightings: run.alightings.map(count => count * scale),
+    trips: run.trips.map(riders => riders * F64(scale)),
+  }
+}
+
 // The counts and the trips of several runs, added up.
 pub fn sum_of(runs: [Run], stops: Size) -> Run {
   Run {
@@ -73,6 +85,28 @@ pub fn real_run(stops: RealStops, crowd: Crowd, seed: u16) -> Run {
 pub fn rough_survey(stops: Size, seed: u16) -> List<F64> {
   var rng = random.new(seed)
   List.filled_by(stops * stops, _ => if rng.below(3) == 0 { 0.0 } else { F64(1 + rng.below(40)) })
+}
+
+// A survey of zeros, with generated weights of any size scattered over it.
+pub fn scattered_survey(stops: Size, weights: [F64]) -> List<F64> {
+  var survey = List.filled(stops * stops, 0.0)
+  for at, weight in weights {
+    if weight.is_finite() { survey[at * 11 % survey.size] = weight.abs() }
+  }
+
+  survey
+}
+
+// Runs the test with three surveys: of weights that are near each other, far apart, and spread over
+// the whole range of a float.
+pub fn each_spread_survey(stops: Size, seed: u16) -> List<F64> {
+  var rng = random.new(seed)
+  powers_of_ten(stops * stops, each(1, 12, 308), edit rng)
+}
+
+// Random weights from 10^-digits to 10^digits.
+pub fn powers_of_ten(count: Size, digits: Size, edit rng: random.Rng) -> List<F64> {
+  List.filled_by(count, _ => F64(10).pow(F64(rng.between(-digits, digits))))
 }
 
 // A table that has zeros apart from these cells, each of which is (from, to, value).
