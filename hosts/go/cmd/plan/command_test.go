@@ -1,40 +1,9 @@
 package main
 
 import (
-	"errors"
-	"os"
-	"os/exec"
 	"strings"
 	"testing"
 )
-
-// The tests in this file run their own program again as the command, so that main is tested too.
-func TestMain(m *testing.M) {
-	if os.Getenv("RUN_AS_PLAN") != "" {
-		main()
-		return
-	}
-	os.Exit(m.Run())
-}
-
-type outcome struct {
-	stdout, stderr string
-	code           int
-}
-
-func runCommand(t *testing.T, input string) outcome {
-	t.Helper()
-	var stdout, stderr strings.Builder
-	command := exec.Command(os.Args[0])
-	command.Env = append(os.Environ(), "RUN_AS_PLAN=1")
-	command.Stdin, command.Stdout, command.Stderr = strings.NewReader(input), &stdout, &stderr
-
-	var exit *exec.ExitError
-	if err := command.Run(); err != nil && !errors.As(err, &exit) {
-		t.Fatal(err)
-	}
-	return outcome{stdout.String(), stderr.String(), command.ProcessState.ExitCode()}
-}
 
 // The counts leave nobody for the trip from B to C, and scaling only creeps toward that. The more
 // riders there are, the more passes it takes.
@@ -63,19 +32,13 @@ func TestTheCommand(t *testing.T) {
 			code:   1,
 		}},
 	} {
-		if got := runCommand(t, slowRoute(test.riders)); got != test.want {
-			t.Errorf("%s: got %#v, want %#v", name, got, test.want)
-		}
+		t.Run(name, func(t *testing.T) { expectOutcome(t, slowRoute(test.riders), test.want) })
 	}
 }
 
 func TestASecondRouteIsNotDropped(t *testing.T) {
 	// The second route overfills the bus.
-	got := runCommand(t, slowRoute("900")+"\n"+slowRoute("2001"))
-	want := outcome{stderr: "plan: can't read the route: more input follows it\n", code: 1}
-	if got != want {
-		t.Errorf("got %#v, want %#v", got, want)
-	}
+	expectRefusal(t, slowRoute("900")+"\n"+slowRoute("2001"), "can't read the route: more input follows it")
 }
 
 func TestARouteMayHaveNoStops(t *testing.T) {
@@ -84,9 +47,7 @@ func TestARouteMayHaveNoStops(t *testing.T) {
 		`{"seats": 19, "stops": []}`: {stdout: heading},
 		`{"stops": [], "runs": []}`:  {stdout: heading, stderr: "plan: 0 runs were used as they were, 0 mended and 0 set aside\n"},
 	} {
-		if got := runCommand(t, input); got != want {
-			t.Errorf("got %#v, want %#v", got, want)
-		}
+		expectOutcome(t, input, want)
 	}
 	expectRefusal(t, `{"stops": []}`, `can't read the route: "seats" is missing`)
 }

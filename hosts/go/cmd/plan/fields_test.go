@@ -7,13 +7,6 @@ import (
 	"testing"
 )
 
-func expectRefusal(t *testing.T, input, message string) {
-	t.Helper()
-	if got, want := runCommand(t, input), (outcome{stderr: "plan: " + message + "\n", code: 1}); got != want {
-		t.Errorf("got %#v, want %#v", got, want)
-	}
-}
-
 func TestAFieldGivenTwiceIsRefused(t *testing.T) {
 	const monday = `{
 		"stops": [{"name": "A", "survey": [0, 1]}, {"name": "B", "survey": [0, 0]}],
@@ -46,11 +39,9 @@ func TestNoFieldOverwritesAnother(t *testing.T) {
 				field, start := sample[match[2]:match[3]], objects[len(objects)-1]
 				for _, spelling := range spellingsOf(field) {
 					input := sample[:start] + `"` + spelling + `" : null, ` + sample[start:]
-					var output strings.Builder
-					err := plan(strings.NewReader(input), &output, &output)
-					message := fmt.Sprint(err)
-					if !strings.Contains(message, "twice") || !strings.Contains(message, `"`+field+`"`) || output.Len() > 0 {
-						t.Errorf("with %s before %s at byte %d, got %v", spelling, field, start, err)
+					got := allPrinted(input)
+					if !strings.HasPrefix(got, refused) || !strings.Contains(got, "twice") || !strings.Contains(got, `"`+field+`"`) {
+						t.Errorf("with %s before %s at byte %d, got %q", spelling, field, start, got)
 					}
 				}
 			}
@@ -75,9 +66,7 @@ func TestANameIsNeverTakenForAField(t *testing.T) {
 
 func TestAFieldMayBeInAnyCase(t *testing.T) {
 	shouted := strings.NewReplacer(`"runs"`, `"Runs"`, `"on"`, `"ON"`).Replace(morning)
-	if got, want := runCommand(t, shouted), runCommand(t, morning); got != want {
-		t.Errorf("got %#v, want %#v", got, want)
-	}
+	expectOutcome(t, shouted, runCommand(t, morning))
 }
 
 func TestAPeriodsStopHasNoCountsNotEvenNullOnes(t *testing.T) {

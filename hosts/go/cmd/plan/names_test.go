@@ -25,29 +25,25 @@ MTR (1 of 2)     Estate           1
 MTR (1 of 2)     Market (2 of 2)  2
 Market (2 of 2)  MTR (2 of 2)     1
 `}
-	if got := runCommand(t, circularRoute("1")); got != want {
-		t.Errorf("got %#v, want %#v", got, want)
-	}
+	expectOutcome(t, circularRoute("1"), want)
 	expectRefusal(t, circularRoute("17"), "at Market (2 of 2), the bus leaves with more riders than seats")
 }
 
 func TestTheSameRunOnThreeDaysIsToldApart(t *testing.T) {
-	got := runCommand(t, `{"stops": [
+	input := `{"stops": [
 		{"name": "A", "survey": [0, 1, 1]}, {"name": "B", "survey": [0, 0, 1]}, {"name": "C", "survey": [0, 0, 0]}],
 		"runs": [
 		{"name": "07:00", "seats": 19, "on": [5, 2, 0], "off": [0, 3, 4]},
 		{"name": "07:10", "seats": 19, "on": [5, 2, 0], "off": [0, 3, 4]},
 		{"name": "07:00", "seats": 19, "on": [5, 2, 0], "off": [0, 3, 3]},
-		{"name": "07:00", "seats": 19, "on": [5, 2, 0], "off": [0, 3, 4]}]}`)
+		{"name": "07:00", "seats": 19, "on": [5, 2, 0], "off": [0, 3, 4]}]}`
 	want := outcome{
 		stdout: "From  To  Riders\nA     B   9\nA     C   6\nB     C   6\n",
 		stderr: `plan: run 07:00 (2 of 3) was set aside: at C, riders are still aboard at the end of the route
 plan: 3 runs were used as they were, 0 mended and 1 set aside
 `,
 	}
-	if got != want {
-		t.Errorf("got %#v, want %#v", got, want)
-	}
+	expectOutcome(t, input, want)
 }
 
 func TestNamesThatAreOnlyNearlySharedAreWrittenAsTheyAre(t *testing.T) {
@@ -67,9 +63,7 @@ Market (1 of 2)  Market (2 of 2)  2
 Market (2 of 2)  Market (2 of 2)  2
 `,
 	} {
-		if got, want := runCommand(t, input), (outcome{stdout: table}); got != want {
-			t.Errorf("got %#v, want %#v", got, want)
-		}
+		expectOutcome(t, input, outcome{stdout: table})
 	}
 }
 
@@ -112,24 +106,13 @@ func spoiled(sample string) []string {
 	return inputs
 }
 
-// allPrinted returns plan's warnings, its table and its refusal, together.
-func allPrinted(input string) string {
-	var output strings.Builder
-	if err := plan(strings.NewReader(input), &output, &output); err != nil {
-		output.WriteString(err.Error())
-	}
-	return output.String()
-}
-
 func TestChineseNamesAreReadOnlyAsUTF8(t *testing.T) {
 	const island = `{"seats": 19, "stops": [
 		{"name": "中環", "on": 5, "off": 0, "survey": [0, 1, 1]},
 		{"name": "灣仔", "on": 2, "off": 3, "survey": [0, 0, 1]},
 		{"name": "北角", "on": 0, "off": 4, "survey": [0, 0, 0]}]}`
 	want := outcome{stdout: "From  To  Riders\n中環    灣仔  3\n中環    北角  2\n灣仔    北角  2\n"}
-	if got := runCommand(t, island); got != want {
-		t.Errorf("got %#v, want %#v", got, want)
-	}
+	expectOutcome(t, island, want)
 
 	big5 := strings.NewReplacer("中環", "\xa4\xa4\xc0\xf4", "灣仔", "\xc6\x57\xa5\x4a", "北角", "\xa5\x5f\xa8\xa4")
 	expectRefusal(t, big5.Replace(island), "can't read the input: it isn't UTF-8")
@@ -145,7 +128,7 @@ func TestBytesThatAreNotUTF8AreRefusedAnywhere(t *testing.T) {
 		for at := 0; at <= len(sample); at++ {
 			// These are UTF-16's mark, a character that's cut off, an overlong one and a surrogate.
 			for _, bad := range []string{"\xff\xfe", "\xe4\xb8", "\xc0\xaf", "\xed\xa0\x80"} {
-				if got := allPrinted(sample[:at] + bad + sample[at:]); got != "can't read the input: it isn't UTF-8" {
+				if got := allPrinted(sample[:at] + bad + sample[at:]); got != refused+"can't read the input: it isn't UTF-8" {
 					t.Errorf("with %q at byte %d, got %q", bad, at, got)
 				}
 			}
@@ -173,7 +156,7 @@ func TestANameIsPrintedAsGivenUnlessItHasAControlCharacter(t *testing.T) {
 			got := allPrinted(strings.Replace(test.sample, `"`+test.name+`"`, string(quoted), 1))
 			isRight := strings.Contains(got, name) && strings.Contains(got, "Riders")
 			if character < 0x20 || (0x7f <= character && character < 0xa0) {
-				isRight = got == fmt.Sprintf("can't read the %s: the name %q has a control character", test.kind, name)
+				isRight = got == refused+fmt.Sprintf("can't read the %s: the name %q has a control character", test.kind, name)
 			}
 			if !isRight {
 				t.Errorf("with the name %q, got %q", name, got)

@@ -1,19 +1,12 @@
 package main
 
 import (
-	_ "embed"
 	"encoding/json"
 	"fmt"
 	"maps"
 	"strings"
 	"testing"
 )
-
-//go:embed morning.json
-var morning string
-
-//go:embed fares.json
-var fares string
 
 func TestTheSamplePeriod(t *testing.T) {
 	want := outcome{
@@ -27,9 +20,7 @@ plan: run 07:20 was set aside: at Choi Hung, the bus leaves with more riders tha
 plan: 1 run was used as it was, 1 mended and 1 set aside
 `,
 	}
-	if got := runCommand(t, morning); got != want {
-		t.Errorf("got %#v, want %#v", got, want)
-	}
+	expectOutcome(t, morning, want)
 }
 
 func TestAnAbsentAllowanceIsZero(t *testing.T) {
@@ -47,24 +38,19 @@ func TestAPeriodWithNoRunUsedDoesNotFail(t *testing.T) {
 		`{"name": "X", "seats": 19, "on": [-1, 0], "off": [0, 0]}`: "plan: run X was set aside: at A, a count is negative\n" +
 			"plan: 0 runs were used as they were, 0 mended and 1 set aside\n",
 	} {
-		got := runCommand(t, `{"allowance": 9, `+stops+`, "runs": [`+runs+`]}`)
-		if want := (outcome{stdout: "From  To  Riders\n", stderr: stderr}); got != want {
-			t.Errorf("got %#v, want %#v", got, want)
-		}
+		expectOutcome(t, `{"allowance": 9, `+stops+`, "runs": [`+runs+`]}`, outcome{stdout: "From  To  Riders\n", stderr: stderr})
 	}
 }
 
 // This is slowRoute with 2,000 riders, as a period.
 func TestAnUnfinishedPeriodHasAWarningBeforeItsLastLine(t *testing.T) {
-	got := runCommand(t, `{"stops": [
+	input := `{"stops": [
 		{"name": "A", "survey": [0, 0, 1, 0]}, {"name": "B", "survey": [0, 0, 1, 1]},
 		{"name": "C", "survey": [0, 0, 0, 0]}, {"name": "D", "survey": [0, 0, 0, 0]}],
-		"runs": [{"name": "X", "seats": 4000, "on": [2000, 2000, 0, 0], "off": [0, 0, 2000, 2000]}]}`)
+		"runs": [{"name": "X", "seats": 4000, "on": [2000, 2000, 0, 0], "off": [0, 0, 2000, 2000]}]}`
 	want := runCommand(t, slowRoute("2000"))
 	want.stderr += "plan: 1 run was used as it was, 0 mended and 0 set aside\n"
-	if got != want {
-		t.Errorf("got %#v, want %#v", got, want)
-	}
+	expectOutcome(t, input, want)
 }
 
 func TestAPeriodsRefusals(t *testing.T) {
@@ -81,19 +67,13 @@ func TestAPeriodsRefusals(t *testing.T) {
 		{`[0, 1, 1]`, `[0, 1, -1]`, "the survey's weight from Choi Hung to Sai Kung is negative"},
 		{`[0, 1, 1]`, `[0, 1, null]`, "the survey's weight from Choi Hung to Sai Kung is missing"},
 	} {
-		got := runCommand(t, strings.Replace(morning, test.old, test.new, 1))
-		if want := (outcome{stderr: "plan: " + test.want + "\n", code: 1}); got != want {
-			t.Errorf("got %#v, want %#v", got, want)
-		}
+		expectRefusal(t, strings.Replace(morning, test.old, test.new, 1), test.want)
 	}
 }
 
 func TestASingleRunTakesNoAllowance(t *testing.T) {
-	got := runCommand(t, strings.Replace(saiKung, `"seats": 19`, `"seats": 18, "allowance": 9`, 1))
-	want := outcome{stderr: "plan: can't read the route: json: unknown field \"allowance\"\n", code: 1}
-	if got != want {
-		t.Errorf("got %#v, want %#v", got, want)
-	}
+	input := strings.Replace(saiKung, `"seats": 19`, `"seats": 18, "allowance": 9`, 1)
+	expectRefusal(t, input, `can't read the route: json: unknown field "allowance"`)
 }
 
 func TestBoardingsAreTrustedOnlyIfThePeriodSaysSo(t *testing.T) {
@@ -106,10 +86,7 @@ plan: 1 run was used as it was, 1 mended and 0 set aside
 		`"trust_boardings": false,`: fmt.Sprintf(trips, 5, 16, 4),
 		``:                          fmt.Sprintf(trips, 5, 16, 4),
 	} {
-		got := runCommand(t, strings.Replace(fares, `"trust_boardings": true,`, field, 1))
-		if want := (outcome{stdout: stdout, stderr: report}); got != want {
-			t.Errorf("with %q: got %#v, want %#v", field, got, want)
-		}
+		expectOutcome(t, strings.Replace(fares, `"trust_boardings": true,`, field, 1), outcome{stdout: stdout, stderr: report})
 	}
 }
 
@@ -123,10 +100,7 @@ func TestTrustIsTrueOrFalse(t *testing.T) {
 		`[true]`: fmt.Sprintf(notBool, "array"),
 		`{}`:     fmt.Sprintf(notBool, "object"),
 	} {
-		got := runCommand(t, strings.Replace(fares, "true", value, 1))
-		if want := (outcome{stderr: "plan: can't read the period: " + reason + "\n", code: 1}); got != want {
-			t.Errorf("with %s: got %#v, want %#v", value, got, want)
-		}
+		expectRefusal(t, strings.Replace(fares, "true", value, 1), "can't read the period: "+reason)
 	}
 }
 
@@ -135,10 +109,7 @@ func TestOnlyAPeriodTakesTrust(t *testing.T) {
 		strings.Replace(saiKung, "{", `{"trust_boardings": true,`, 1): `route: json: unknown field "trust_boardings"`,
 		`{"trust_boardings": true, "stops": []}`:                      `period: "runs" is missing`,
 	} {
-		got := runCommand(t, input)
-		if want := (outcome{stderr: "plan: can't read the " + reason + "\n", code: 1}); got != want {
-			t.Errorf("got %#v, want %#v", got, want)
-		}
+		expectRefusal(t, input, "can't read the "+reason)
 	}
 }
 

@@ -1,16 +1,12 @@
 package main
 
 import (
-	_ "embed"
 	"encoding/json"
 	"fmt"
 	"maps"
 	"strings"
 	"testing"
 )
-
-//go:embed sai_kung.json
-var saiKung string
 
 func TestTheSampleRoute(t *testing.T) {
 	want := `From            To              Riders
@@ -24,11 +20,7 @@ Ho Chung        Pak Sha Wan     2
 Ho Chung        Sai Kung        2
 Pak Sha Wan     Sai Kung        2
 `
-	var output, warnings strings.Builder
-	err := plan(strings.NewReader(saiKung), &output, &warnings)
-	if err != nil || output.String() != want || warnings.Len() > 0 {
-		t.Errorf("got %v, %q and\n%s", err, warnings.String(), output.String())
-	}
+	expectOutcome(t, saiKung, outcome{stdout: want})
 }
 
 func TestRefusalsUseTheStopsNames(t *testing.T) {
@@ -40,22 +32,19 @@ func TestRefusalsUseTheStopsNames(t *testing.T) {
 		{`0, 6]`, `6]`, "at Pak Sha Wan, the survey needs 5 weights"},
 		{`"seats"`, `"seat"`, `can't read the route: json: unknown field "seat"`},
 	} {
-		var output strings.Builder
-		err := plan(strings.NewReader(strings.Replace(saiKung, test.old, test.new, 1)), &output, &output)
-		if err == nil || err.Error() != test.want || output.Len() > 0 {
-			t.Errorf("got %v and %q, want %s", err, output.String(), test.want)
-		}
+		expectRefusal(t, strings.Replace(saiKung, test.old, test.new, 1), test.want)
 	}
 }
 
 func TestOnlyWhiteSpaceMayFollowTheRoute(t *testing.T) {
 	for cut := range saiKung {
 		for _, rest := range []string{saiKung[:cut], saiKung[cut:]} {
-			var output strings.Builder
-			err := plan(strings.NewReader(saiKung+rest), &output, &output)
-			isBlank := strings.TrimSpace(rest) == ""
-			if (err == nil) != isBlank || (output.Len() > 0) != isBlank {
-				t.Fatalf("with %q after the route, got %v and %d bytes", rest, err, output.Len())
+			want := refused + "can't read the route: more input follows it"
+			if strings.TrimSpace(rest) == "" {
+				want = allPrinted(saiKung)
+			}
+			if got := allPrinted(saiKung + rest); got != want {
+				t.Fatalf("with %q after the route, got %q", rest, got)
 			}
 		}
 	}
@@ -67,11 +56,7 @@ func TestALostCountIsNotTakenForZero(t *testing.T) {
 		{"name": "A", "on": 5, "off": 0, "survey": [0, 1, 1]},
 		{"name": "B", "on": null, "off": null, "survey": [0, 0, 1]},
 		{"name": "C", "on": 0, "off": 5, "survey": [0, 0, 0]}]}`
-	var output strings.Builder
-	err := plan(strings.NewReader(input), &output, &output)
-	if err == nil || err.Error() != `can't read the route: at B, "on" is missing` || output.Len() > 0 {
-		t.Errorf("got %v and %q", err, output.String())
-	}
+	expectRefusal(t, input, `can't read the route: at B, "on" is missing`)
 }
 
 // Each value in the sample is lost in turn, so this covers any field that's added to it.

@@ -34,10 +34,7 @@ func TestASurveyThatIsTheWrongWayRoundGetsAWarning(t *testing.T) {
 			surveyedRun:    "",
 			surveyedPeriod: "plan: 1 run was used as it was, 0 mended and 0 set aside\n",
 		} {
-			got := runCommand(t, fmt.Sprintf(form, test.rows...))
-			if want := (outcome{stdout: test.table, stderr: test.warning + report}); got != want {
-				t.Errorf("got %#v, want %#v", got, want)
-			}
+			expectOutcome(t, fmt.Sprintf(form, test.rows...), outcome{stdout: test.table, stderr: test.warning + report})
 		}
 	}
 }
@@ -81,25 +78,20 @@ func TestAThinSurveyIsFollowedLessIfEveryTripGetsHalfARider(t *testing.T) {
 		"A     C   8\nB     D   8\n":                           {"0, 0, 1, 0", "0, 0, 0, 0", "0, 0, 0, 0", "0, 0, 0, 0"},
 		"A     C   5\nA     D   3\nB     C   3\nB     D   5\n": {"0, 0.5, 1.5, 0.5", "0, 0, 0.5, 0.5", "0, 0, 0, 0.5", "0, 0, 0, 0"},
 	} {
-		got := runCommand(t, fmt.Sprintf(surveyedRun, rows...))
-		if want := (outcome{stdout: "From  To  Riders\n" + table}); got != want {
-			t.Errorf("got %#v, want %#v", got, want)
-		}
+		expectOutcome(t, fmt.Sprintf(surveyedRun, rows...), outcome{stdout: "From  To  Riders\n" + table})
 	}
 }
 
 func TestAFitThatStallsMeetsTheCountsWithAWarning(t *testing.T) {
-	got := runCommand(t, `{"seats": 19, "stops": [
+	input := `{"seats": 19, "stops": [
 		{"name": "A", "on": 8, "off": 0, "survey": [0, 1e-200, 1, 1e-200, 1e-200]},
 		{"name": "B", "on": 2, "off": 4, "survey": [0, 0, 1e-200, 0, 1]},
 		{"name": "C", "on": 13, "off": 5, "survey": [0, 0, 0, 1, 1e-200]},
 		{"name": "D", "on": 0, "off": 9, "survey": [0, 0, 0, 0, 1]},
-		{"name": "E", "on": 0, "off": 5, "survey": [0, 0, 0, 0, 0]}]}`)
+		{"name": "E", "on": 0, "off": 5, "survey": [0, 0, 0, 0, 0]}]}`
 	want := outcome{
 		stdout: "From  To  Riders\nA     B   4\nA     C   4\nB     C   1\nB     E   1\nC     D   9\nC     E   4\n",
 		stderr: "plan: the fit stopped 2.00 riders short, so the survey is followed loosely\n",
 	}
-	if got != want {
-		t.Errorf("got %#v, want %#v", got, want)
-	}
+	expectOutcome(t, input, want)
 }
