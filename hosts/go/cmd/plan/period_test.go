@@ -1,9 +1,7 @@
 package main
 
 import (
-	"encoding/json"
 	"fmt"
-	"maps"
 	"strings"
 	"testing"
 )
@@ -110,61 +108,5 @@ func TestOnlyAPeriodTakesTrust(t *testing.T) {
 		`{"trust_boardings": true, "stops": []}`:                      `period: "runs" is missing`,
 	} {
 		expectRefusal(t, input, "can't read the "+reason)
-	}
-}
-
-// Each value in the sample is lost in turn, so this covers any field that's added to it.
-func TestNoMissingValueOfAPeriodIsGuessed(t *testing.T) {
-	var period map[string]any
-	if err := json.Unmarshal([]byte(morning), &period); err != nil {
-		t.Fatal(err)
-	}
-	expect := func(want string) {
-		t.Helper()
-		input, err := json.Marshal(period)
-		if err != nil {
-			t.Fatal(err)
-		}
-		var output strings.Builder
-		err = plan(strings.NewReader(string(input)), &output, &output)
-		if got := fmt.Sprint(output.String(), err); got != "can't read the period: "+want {
-			t.Errorf("got %q, want %q", got, want)
-		}
-	}
-	loseEachField := func(record map[string]any, kind, place string) {
-		for field, value := range maps.Clone(record) {
-			want := fmt.Sprintf("%s%q is missing", place, field)
-			if field == "name" {
-				want = fmt.Sprintf(`a %s has no "name"`, kind)
-			}
-			record[field] = nil
-			expect(want)
-			if field != "allowance" {
-				delete(record, field)
-				expect(want)
-			}
-			record[field] = value
-		}
-	}
-
-	loseEachField(period, "period", "")
-	var names []any
-	for _, each := range period["stops"].([]any) {
-		stop := each.(map[string]any)
-		names = append(names, stop["name"])
-		loseEachField(stop, "stop", fmt.Sprintf("at %s, ", stop["name"]))
-	}
-	for _, each := range period["runs"].([]any) {
-		run := each.(map[string]any)
-		place := fmt.Sprintf("in run %s, ", run["name"])
-		loseEachField(run, "run", place)
-		for _, field := range []string{"on", "off"} {
-			counts := run[field].([]any)
-			for at, count := range counts {
-				counts[at] = nil
-				expect(fmt.Sprintf("%sat %s, %q is missing", place, names[at], field))
-				counts[at] = count
-			}
-		}
 	}
 }

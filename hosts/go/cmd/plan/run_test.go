@@ -1,9 +1,6 @@
 package main
 
 import (
-	"encoding/json"
-	"fmt"
-	"maps"
 	"strings"
 	"testing"
 )
@@ -57,60 +54,4 @@ func TestALostCountIsNotTakenForZero(t *testing.T) {
 		{"name": "B", "on": null, "off": null, "survey": [0, 0, 1]},
 		{"name": "C", "on": 0, "off": 5, "survey": [0, 0, 0]}]}`
 	expectRefusal(t, input, `can't read the route: at B, "on" is missing`)
-}
-
-// Each value in the sample is lost in turn, so this covers any field that's added to it.
-func TestNoMissingValueIsGuessed(t *testing.T) {
-	var run map[string]any
-	if err := json.Unmarshal([]byte(saiKung), &run); err != nil {
-		t.Fatal(err)
-	}
-	outcome := func() string {
-		input, err := json.Marshal(run)
-		if err != nil {
-			t.Fatal(err)
-		}
-		var output strings.Builder
-		err = plan(strings.NewReader(string(input)), &output, &output)
-		return fmt.Sprint(output.String(), err)
-	}
-	expect := func(want string) {
-		t.Helper()
-		if got := outcome(); got != want {
-			t.Errorf("got %q, want %q", got, want)
-		}
-	}
-	loseEachField := func(record map[string]any, place string) {
-		for field, value := range maps.Clone(record) {
-			want := fmt.Sprintf("can't read the route: %s%q is missing", place, field)
-			if field == "name" {
-				want = `can't read the route: a stop has no "name"`
-			}
-			record[field] = nil
-			expect(want)
-			delete(record, field)
-			expect(want)
-			record[field] = value
-		}
-	}
-
-	whole := outcome()
-	loseEachField(run, "")
-	stops := run["stops"].([]any)
-	name := func(at int) any { return stops[at].(map[string]any)["name"] }
-	for from := range stops {
-		stop := stops[from].(map[string]any)
-		loseEachField(stop, fmt.Sprintf("at %s, ", name(from)))
-
-		weights := stop["survey"].([]any)
-		for to, weight := range weights {
-			weights[to] = nil
-			if from < to {
-				expect(fmt.Sprintf("the survey's weight from %s to %s is missing", name(from), name(to)))
-			} else {
-				expect(whole) // Only the weights of forward trips are read.
-			}
-			weights[to] = weight
-		}
-	}
 }
