@@ -143,9 +143,24 @@ func TestEstimateGivesUpAfter100000Passes(t *testing.T) {
 	checkTable(t, counts, table)
 }
 
-func TestGoroutinesGetTheSameTablesAsOneCaller(t *testing.T) {
+// allAtOnce gives each call a goroutine, starts them together and waits for them all.
+func allAtOnce(calls []func()) {
 	var group sync.WaitGroup
 	start := make(chan struct{})
+	for _, call := range calls {
+		group.Add(1)
+		go func(call func()) {
+			defer group.Done()
+			<-start
+			call()
+		}(call)
+	}
+	close(start)
+	group.Wait()
+}
+
+func TestGoroutinesGetTheSameTablesAsOneCaller(t *testing.T) {
+	var calls []func()
 	for seed := int64(0); seed < 32; seed++ {
 		counts, table := randomRun(rand.New(rand.NewSource(seed)), 30, 19, 0.5)
 		alone := slices.Clone(table)
@@ -154,17 +169,13 @@ func TestGoroutinesGetTheSameTablesAsOneCaller(t *testing.T) {
 		}
 		checkTable(t, counts, alone)
 
-		group.Add(1)
-		go func() {
-			defer group.Done()
-			<-start
+		calls = append(calls, func() {
 			if _, err := Estimate(counts, table); err != nil || !slices.Equal(table, alone) {
 				t.Errorf("got %v, %v, want %v", table, err, alone)
 			}
-		}()
+		})
 	}
-	close(start)
-	group.Wait()
+	allAtOnce(calls)
 }
 
 // No real route has this many stops, and the last of these has the most seats that can be passed.

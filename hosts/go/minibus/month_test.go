@@ -6,7 +6,6 @@ import (
 	"math/rand"
 	"reflect"
 	"slices"
-	"sync"
 	"testing"
 )
 
@@ -216,61 +215,39 @@ func TestANearlyFinishedMonthIsNearTheFinishedOne(t *testing.T) {
 	}
 }
 
-func TestGoroutinesMayShareAPeriodsRuns(t *testing.T) {
-	month := simulate(1, 30, 25, 45, 0.9)
-	month.miscount(1)
+type periodEstimator func([]Counts, uint64, []float64) (Report, error)
+
+// callers estimates the month alone, and returns that table and some calls that each expect the same
+// answer. The calls share the month's runs.
+func (month simulation) callers(t *testing.T, count int, estimate periodEstimator, allowance uint64) ([]float64, []func()) {
+	t.Helper()
 	alone := slices.Clone(month.survey)
-	want, err := EstimatePeriod(month.runs, 1, alone)
+	want, err := estimate(month.runs, allowance, alone)
 	if err != nil {
 		t.Fatal(err)
 	}
+	return alone, repeated(func() {
+		table := slices.Clone(month.survey)
+		report, err := estimate(month.runs, allowance, table)
+		if err != nil || !reflect.DeepEqual(report, want) || !slices.Equal(table, alone) {
+			t.Errorf("got %v, %v and %v, want %v and %v", report, err, table, want, alone)
+		}
+	}, count)
+}
 
-	var group sync.WaitGroup
-	start := make(chan struct{})
-	for i := 0; i < 16; i++ {
-		group.Add(1)
-		go func() {
-			defer group.Done()
-			table := slices.Clone(month.survey)
-			<-start
-			report, err := EstimatePeriod(month.runs, 1, table)
-			if err != nil || !reflect.DeepEqual(report, want) || !slices.Equal(table, alone) {
-				t.Errorf("got %v, %v and %v, want %v and %v", report, err, table, want, alone)
-			}
-		}()
-	}
-	close(start)
-	group.Wait()
+func TestGoroutinesMayShareAPeriodsRuns(t *testing.T) {
+	month := simulate(1, 30, 25, 45, 0.9)
+	month.miscount(1)
+	_, calls := month.callers(t, 16, EstimatePeriod, 1)
+	allAtOnce(calls)
 }
 
 func TestOneCallersTrustDoesNotReachAnother(t *testing.T) {
 	month := fareMonth(30)
-	var tables [][]float64
-	var group sync.WaitGroup
-	start := make(chan struct{})
-	for _, estimate := range []func([]Counts, uint64, []float64) (Report, error){EstimatePeriod, EstimatePeriodTrustingBoardings} {
-		estimate, alone := estimate, slices.Clone(month.survey)
-		want, err := estimate(month.runs, 2, alone)
-		if err != nil {
-			t.Fatal(err)
-		}
-		tables = append(tables, alone)
-		for i := 0; i < 8; i++ {
-			group.Add(1)
-			go func() {
-				defer group.Done()
-				table := slices.Clone(month.survey)
-				<-start
-				report, err := estimate(month.runs, 2, table)
-				if err != nil || !reflect.DeepEqual(report, want) || !slices.Equal(table, alone) {
-					t.Errorf("got %v, %v and %v, want %v and %v", report, err, table, want, alone)
-				}
-			}()
-		}
-	}
-	close(start)
-	group.Wait()
-	if slices.Equal(tables[0], tables[1]) {
+	plainTable, plainCalls := month.callers(t, 8, EstimatePeriod, 2)
+	trustingTable, trustingCalls := month.callers(t, 8, EstimatePeriodTrustingBoardings, 2)
+	allAtOnce(append(plainCalls, trustingCalls...))
+	if slices.Equal(plainTable, trustingTable) {
 		t.Error("trusting the boardings made no difference")
 	}
 }
