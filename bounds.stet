@@ -53,6 +53,8 @@ pub fn of_runs(runs: [Counts], stops: Size) -> Triangle<Bounds> {
   var totals = List.filled_by(stops, to => List.filled(to, Bounds { fewest: 0, most: 0 }))
   for at, run in runs {
     invariant are_bounds_of(totals, runs[..at], stops)
+
+    // A run's seats are a u32, so it adds less than 2^32 to either bound.
     invariant every column in totals {
       every trip in column {
         0 <= trip.fewest <= at * (1 << 32) and 0 <= trip.most <= at * (1 << 32)
@@ -74,8 +76,14 @@ pub spec fn are_bounds_of(bounds: Triangle<Bounds>, runs: [Counts], stops: Int) 
   }
 }
 
+// Adds one run's bounds to the totals, by driving its route once. For each earlier stop, it keeps
+// the fewest of that stop's riders who can still be aboard, which is if they've always got off
+// first, and the most, which is if they've always got off last.
 fn add_run(edit totals: Triangle<Bounds>, run: Counts) {
   proved require run.has_stops(totals.size) and run.is_possible()
+
+  // This only shows that an i128 can't overflow. At most 2^56 runs add under 2^32 each, so any
+  // limit from 2^88 to 2^126 would do.
   proved require every to, column in totals {
     column.size == to
       and every trip in column { 0 <= trip.fewest <= 1 << 100 and 0 <= trip.most <= 1 << 100 }
@@ -100,10 +108,12 @@ fn add_run(edit totals: Triangle<Bounds>, run: Counts) {
       invariant column.size == to and is_added(column[..from], earlier[..from], run, to)
       invariant column[from..] == earlier[from..]
 
+      // Those who can't be among the riders who stay have to get off, and no more than `off` can.
       column[from].fewest += max(riders.fewest - staying, 0)
       column[from].most += min(riders.most, off)
     }
 
+    // At the least, all who got off here were theirs. At the most, all who stayed are.
     for edit riders in aboard {
       riders = Bounds { fewest: max(riders.fewest - off, 0), most: min(riders.most, staying) }
     }

@@ -19,15 +19,17 @@ const least_share = 1e-200
 
 pub type PassLimit = u32 where it >= 1
 
-// How near the scaling came to the counts, before any rounding.
+// How near the scaling came to the counts, before any rounding. A fit is unconverged if its passes
+// ran out with the gap above the tolerance. A period's also is if no rounding of its sums meets the
+// totals within the trips' bounds, however small its gap.
 pub data Fit {
   passes: u32,
-  gap: F64,            // The riders by which the rows missed their counts, all together.
-  is_converged: Bool,  // False if the passes ran out first.
+  gap: F64,  // The riders by which the rows missed their counts, all together.
+  is_converged: Bool,
 }
 
-// A fit is called converged exactly when its gap is as small as README.md says, and it only gives
-// up when its passes have run out.
+// A single run's fit is called converged exactly when its gap is as small as README.md says, and it
+// only gives up when its passes have run out.
 pub spec fn Fit.is_honest(self, max_passes: Int) -> Bool {
   1 <= @passes <= max_passes
     and @is_converged == (@gap <= 0.01)

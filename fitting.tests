@@ -104,7 +104,11 @@ test "a real route's fit agrees with the plain one, and reports its true gap" (
   expect (result.gap - gap_of(table, run)).abs() < 1e-6
 }
 
-test "a run that's alone is fitted just as before" (stops: Stops, parties: List<Party>, seed: u8) {
+test "fitting a run as one of one is the same as fitting it alone" (
+  stops: Stops,
+  parties: List<Party>,
+  seed: u8,
+) {
   run = run_of(stops, parties)
   max_passes: PassLimit = each(1, 100_000)
   var alone = rough_survey(stops, seed), as_one = rough_survey(stops, seed)

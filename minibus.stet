@@ -90,11 +90,11 @@ export fn estimate_period(
   max_passes: PassLimit = default_max_passes,
   trusts_boardings: Bool = false,
 ) -> Report fails PeriodRefusal {
-  spec size = table.size.isqrt()
-  spec is_square = size * size == table.size
-  spec sizes_agree = is_square and every run in runs { run.has_stops(size) }
+  spec stops = table.size.isqrt()
+  spec is_square = stops * stops == table.size
+  spec sizes_agree = is_square and every run in runs { run.has_stops(stops) }
 
-  claim succeeds == (sizes_agree and tables.is_survey(old table, size))
+  claim succeeds == (sizes_agree and tables.is_survey(old table, stops))
   claim if succeeds {
     result.outcomes.size == runs.size and every at, outcome in result.outcomes {
       outcome.is_right(runs[at], allowance, trusts_boardings)
@@ -103,24 +103,24 @@ export fn estimate_period(
   }
 
   claim if succeeds {
-    period.is_table_of(table, mending.used_of(runs, result.outcomes), size)
+    period.is_table_of(table, mending.used_of(runs, result.outcomes), stops)
   }
 
   claim if succeeds { result.fit.passes <= max_passes }
   claim if succeeds and result.fit.is_converged {
-    sums = period.sums_of(mending.used_counts(runs, result.outcomes), old table, size, max_passes)
-    result.fit.gap <= 0.01 and tables.is_rounding_of(table, sums.trips, size)
+    sums = period.sums_of(mending.used_counts(runs, result.outcomes), old table, stops, max_passes)
+    result.fit.gap <= 0.01 and tables.is_rounding_of(table, sums.trips, stops)
   }
 
   claim if fails { identical(table, old table) }
   claim if fails :wrong_size(at) {
     at < runs.size
-      and not (is_square and runs[at].has_stops(size))
-      and every run in runs[..at] { is_square and run.has_stops(size) }
+      and not (is_square and runs[at].has_stops(stops))
+      and every run in runs[..at] { is_square and run.has_stops(stops) }
   }
 
   claim (fails :not_square) == (runs.is_empty() and not is_square)
-  claim if fails :bad_weight(trip) { sizes_agree and trip.has_bad_weight(old table, size) }
+  claim if fails :bad_weight(trip) { sizes_agree and trip.has_bad_weight(old table, stops) }
 
   stops = table.size.isqrt()
   for at, run in runs {

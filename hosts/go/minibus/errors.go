@@ -16,7 +16,8 @@ var (
 	// ErrNoPasses means that the limit on the passes was 0.
 	ErrNoPasses = errors.New("the fit needs at least one pass")
 
-	// ErrStopped means that the library ran out of memory, or met a bug of its own.
+	// ErrStopped means that a stop has 2^53 riders or more in a period, which the table's floats
+	// couldn't count, or that the library ran out of memory or met a bug of its own.
 	ErrStopped = errors.New("the minibus library stopped")
 )
 

@@ -97,7 +97,8 @@ func TestEstimateRefusesBadArguments(t *testing.T) {
 	}
 }
 
-// No valid input is known to stop the library, but a table that overlaps the counts does.
+// A table that overlaps the counts is a cheap way to stop the library. The only valid input that's
+// known to stop it is the huge period in TestAPeriodIsCountedExactlyOrNotAtAll.
 func TestAStoppedCallIsAnErrorAndTheNextOneWorks(t *testing.T) {
 	table := make([]float64, 4)
 	zeros := unsafe.Slice((*int64)(unsafe.Pointer(&table[0])), 2)

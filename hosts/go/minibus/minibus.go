@@ -50,10 +50,13 @@ const DefaultMaxPasses = C.minibus_default_max_passes
 
 // A Fit says how near the scaling came to the counts, before any rounding. The rounded table meets
 // the counts exactly in any case, but follows the survey less closely if the fit didn't converge.
+//
+// A fit is unconverged if its passes ran out with a Gap above 0.01. A period's also is if no rounding
+// of its sums meets the totals within the trips' bounds, however small its Gap.
 type Fit struct {
 	Passes    int
 	Gap       float64 // The riders by which the rows missed their counts, all together.
-	Converged bool    // False if the passes ran out first.
+	Converged bool
 }
 
 // Estimate replaces the survey in table with the whole number of riders who make each trip. The
