@@ -2,6 +2,7 @@ package main
 
 import (
 	"fmt"
+	"os"
 	"strings"
 	"testing"
 )
@@ -19,6 +20,18 @@ plan: 1 run was used as it was, 1 mended and 1 set aside
 `,
 	}
 	expectOutcome(t, morning, want)
+}
+
+func TestTheReadmeShowsTheSamplePeriodAndWhatPlanPrintsForIt(t *testing.T) {
+	readme, err := os.ReadFile("../../../../README.md")
+	if err != nil {
+		t.Fatal(err)
+	}
+	for _, block := range []string{"```json\n" + morning + "```", "```text\n" + allPrinted(morning) + "```"} {
+		if !strings.Contains(string(readme), block) {
+			t.Errorf("README.md doesn't show\n%s", block)
+		}
+	}
 }
 
 func TestAnAbsentAllowanceIsZero(t *testing.T) {
