@@ -108,12 +108,13 @@ fn add_run(edit totals: Triangle<Bounds>, run: Counts) {
       invariant column.size == to and is_added(column[..from], earlier[..from], run, to)
       invariant column[from..] == earlier[from..]
 
-      // Those who can't be among the riders who stay have to get off, and no more than `off` can.
+      // Only `staying` riders remain, so any beyond those get off here, but no more than `off` do.
       column[from].fewest += max(riders.fewest - staying, 0)
       column[from].most += min(riders.most, off)
     }
 
-    // At the least, all who got off here were theirs. At the most, all who stayed are.
+    // The fewest of a stop's riders are left if everyone who got off here was one of them, and the
+    // most if everyone who stayed is.
     for edit riders in aboard {
       riders = Bounds { fewest: max(riders.fewest - off, 0), most: min(riders.most, staying) }
     }
