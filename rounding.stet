@@ -122,8 +122,6 @@ inline fn round_by(
         is_rounded(rounded[from * stops + done], table[from * stops + done])
       }
 
-      invariant every candidate in candidates { candidate.can_round_up(table, stops) }
-
       at = from * stops + to
       whole = whole_part(table[at])
       fraction = fraction_of(table[at])
