@@ -61,7 +61,7 @@ export fn estimate(
 
   is_unseen = table.map(weight => weight == 0.0)
   fit = fitting.fit(edit table, boardings, alightings, max_passes)
-  proposal = rounding.round(table, is_unseen, boardings, alightings)
+  proposal = rounding.round(table, is_unseen, boardings, alightings, :nearest)
   exits = settling.settle(proposal, boardings, alightings, seats)
 
   // Otherwise `settle` would cover up a bad rounding, and the caller would never know.

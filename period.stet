@@ -134,10 +134,14 @@ fn round_sums(sums: Sums, runs: [Counts], survey: [F64], stops: Size) -> Exits? 
   is_unseen = survey.map(weight => weight == 0.0)
 
   // The plain rounding goes first, so that a period of one run breaks ties as that run does alone.
-  var exits = rounding.round(sums.trips, is_unseen, sums.boardings, sums.alightings)
+  var exits = rounding.round(sums.trips, is_unseen, sums.boardings, sums.alightings, :nearest)
   if not bounds.are_kept(trip_bounds, exits) {
-    exits = rounding.round_toward_bounds(
-      sums.trips, is_unseen, sums.boardings, sums.alightings, trip_bounds,
+    exits = rounding.round(
+      sums.trips,
+      is_unseen,
+      sums.boardings,
+      sums.alightings,
+      :toward_bounds(trip_bounds),
     )
     if not bounds.are_kept(trip_bounds, exits) { return none }
   }
@@ -165,7 +169,7 @@ fn settle_run_by_run(runs: [Counts], survey: [F64], stops: Size, max_passes: Pas
 
     var fitted = copy survey
     _ = fitting.fit_as_one_of(runs.size, edit fitted, run.boardings, run.alightings, max_passes)
-    proposal = rounding.round_repaying(fitted, is_unseen, run.boardings, run.alightings, owed)
+    proposal = rounding.round(fitted, is_unseen, run.boardings, run.alightings, :repaying(owed))
     ridden = settling.settle(proposal, run.boardings, run.alightings, run.seats)
     prove every to in 0..stops {
       total_alightings(runs[..at], stops)[to] <= total_alightings(runs, stops)[to]

@@ -15,11 +15,18 @@ const parts_per_rider = 1 << 16
 // resort.
 const unseen_cost: u32 = 1 << 31
 
-// A trip whose fitted value lies between two whole numbers.
-type Split { from: Size, to: Size, whole: Int, fraction: F64 }
+// How to choose among the roundings that meet the counts.
+pub type Method =
+  // The one that's nearest to the table.
+  | nearest
+  // The nearest, after rounding each trip that's fitted outside its bounds toward them.
+  | toward_bounds(read Triangle<Bounds>)
+  // A trip is rounded up the sooner if it's owed riders that earlier roundings took from it, and
+  // the later if they gave it too many.
+  | repaying(read Triangle<F64>)
 
-// Which way to round such a trip. With `either` the flow chooses, and prefers the larger shares of
-// a rider, from 0 to 1.
+// Which way to round a trip. With `either` the flow chooses, and prefers the larger shares of a
+// rider, from 0 to 1.
 type Direction = down | up | either(F64)
 
 // A trip that could be rounded up, and what that would cost.
@@ -40,73 +47,41 @@ pub spec fn are_rounded(exits: Exits, table: [F64], stops: Int) -> Bool {
     }
 }
 
-// Returns the rounding that's nearest to the table among those that meet the counts. There's always
-// one if the fit's gap is below one rider. Otherwise the result may miss the counts.
-pub fn round(table: [F64], is_unseen: [Bool], boardings: [Int], alightings: [Int]) -> Exits {
-  require boardings.size == alightings.size
-  require table.size == boardings.size * boardings.size, is_unseen.size == table.size
-
-  claim are_rounded(result, table, boardings.size)
-
-  round_by(table, is_unseen, boardings, alightings, trip => :either(trip.fraction))
+// Whether the method's table has the trips to this stop.
+spec fn Method.reaches(self, stop: Int) -> Bool {
+  match self {
+    :nearest => true
+    :toward_bounds(bounds) => stop < bounds.size and is_triangular(bounds)
+    :repaying(owed) => stop < owed.size and is_triangular(owed)
+  }
 }
 
-// Like `round`, but a trip that's fitted outside its bounds is always rounded toward them. The
-// result may then miss the counts at a smaller gap.
-pub fn round_toward_bounds(
+// Which way to round a trip that's fitted with `whole` riders and a fraction of another.
+fn Method.direction_of(self, from: Size, to: Size, whole: Int, fraction: F64) -> Direction {
+  proved require from < to and @reaches(to)
+
+  match self {
+    :nearest => :either(fraction)
+    :toward_bounds(bounds) if whole < bounds[to][from].fewest => :up
+    :toward_bounds(bounds) if whole >= bounds[to][from].most => :down
+    :toward_bounds(_) => :either(fraction)
+    :repaying(owed) => :either((fraction + owed[to][from]).clamp(0.0, 1.0))
+  }
+}
+
+// Returns a rounding that meets the counts. There's always one if the fit's gap is below one rider,
+// though rounding toward the bounds may need a smaller gap. Otherwise the result may miss them.
+pub fn round(
   table: [F64],
   is_unseen: [Bool],
   boardings: [Int],
   alightings: [Int],
-  bounds: Triangle<Bounds>,
+  method: Method,
 ) -> Exits {
   require boardings.size == alightings.size
   require table.size == boardings.size * boardings.size, is_unseen.size == table.size
 
-  proved require bounds.size == boardings.size and is_triangular(bounds)
-
-  claim are_rounded(result, table, boardings.size)
-
-  round_by(table, is_unseen, boardings, alightings, trip => {
-    allowed = bounds[trip.to][trip.from]
-    if trip.whole < allowed.fewest { return :up }
-    if trip.whole >= allowed.most { return :down }
-    :either(trip.fraction)
-  })
-}
-
-// Like `round`, but a trip is rounded up the sooner if it's owed riders that earlier roundings took
-// from it, and the later if they gave it too many.
-pub fn round_repaying(
-  table: [F64],
-  is_unseen: [Bool],
-  boardings: [Int],
-  alightings: [Int],
-  owed: Triangle<F64>,
-) -> Exits {
-  require boardings.size == alightings.size
-  require table.size == boardings.size * boardings.size, is_unseen.size == table.size
-
-  proved require owed.size == boardings.size and is_triangular(owed)
-
-  claim are_rounded(result, table, boardings.size)
-
-  round_by(table, is_unseen, boardings, alightings, trip => {
-    :either((trip.fraction + owed[trip.to][trip.from]).clamp(0.0, 1.0))
-  })
-}
-
-// Rounds each trip in the direction that it's given, and has the flow choose for the rest. This is
-// inline so that the prover can see that `direction_of` is only asked about forward trips.
-inline fn round_by(
-  table: [F64],
-  is_unseen: [Bool],
-  boardings: [Int],
-  alightings: [Int],
-  direction_of: fn(Split) -> Direction,
-) -> Exits {
-  require boardings.size == alightings.size
-  require table.size == boardings.size * boardings.size, is_unseen.size == table.size
+  proved require method.reaches(boardings.size - 1)
 
   claim are_rounded(result, table, boardings.size)
 
@@ -127,7 +102,7 @@ inline fn round_by(
       fraction = fraction_of(table[at])
       var riders = whole
       if fraction > 0.0 {
-        match direction_of(Split { from, to, whole, fraction }) {
+        match method.direction_of(from, to, whole, fraction) {
           :down => {}
           :up => riders = whole + 1
           :either(share) =>

@@ -17,7 +17,7 @@ const shares = table_of(6, [
 ])
 
 fn round_shares(is_unseen: [Bool]) -> Exits {
-  round(shares, is_unseen, [1, 1, 1, 0, 0, 0], [0, 0, 0, 1, 1, 1])[3..]
+  round(shares, is_unseen, [1, 1, 1, 0, 0, 0], [0, 0, 0, 1, 1, 1], :nearest)[3..]
     .map(column => copy column[..3])
 }
 
@@ -35,7 +35,7 @@ test "a trip that the survey never saw is passed over" {
 test "a share that's larger only in its fifth decimal place is the one rounded up" {
   share = each(0.49998, 0.50002)
   table = table_of(4, [(0, 2, share), (0, 3, 1.0 - share), (1, 2, 1.0 - share), (1, 3, share)])
-  exits = round(table, List.filled(16, false), [1, 1, 0, 0], [0, 0, 1, 1])
+  exits = round(table, List.filled(16, false), [1, 1, 0, 0], [0, 0, 1, 1], :nearest)
   expect exits[2] == if share > 0.5 { [1, 0] } else { [0, 1] }
 }
 
@@ -52,7 +52,7 @@ test "one rider is kept off an unseen trip, even if every other rider has to mov
 
   is_unseen[half] = true
   (ones, zeros) = (List.filled(half, 1), List.filled(half, 0))
-  exits = round(table, is_unseen, ones + zeros, zeros + ones)
+  exits = round(table, is_unseen, ones + zeros, zeros + ones, :nearest)
   expect every from in 0..half { exits[half + (from + 1) % half][from] == 1 }
 }
 
@@ -60,7 +60,7 @@ test "a trip that's owed riders is rounded up, though its share is the smaller" 
   table = table_of(4, [(0, 2, 0.75), (0, 3, 0.25), (1, 2, 0.25), (1, 3, 0.75)])
   debt = each(0.2, 0.3, 40.0)
   owed: Triangle<F64> = [[], [0.0], [-debt, debt], [debt, -debt, 0.0]]
-  exits = round_repaying(table, List.filled(16, false), [1, 1, 0, 0], [0, 0, 1, 1], owed)
+  exits = round(table, List.filled(16, false), [1, 1, 0, 0], [0, 0, 1, 1], :repaying(owed))
   expect exits[2] == if debt > 0.25 { [0, 1] } else { [1, 0] }
 }
 
@@ -68,7 +68,7 @@ test "a trip that's fitted outside its bounds is rounded toward them, whatever i
   table = table_of(4, [(0, 2, 0.75), (0, 3, 0.25), (1, 2, 0.25), (1, 3, 0.75)])
   var bounds = List.filled_by(4, to => List.filled(to, Bounds { fewest: 0, most: 1 }))
   if each(true, false) { bounds[2][0].most = 0 } else { bounds[2][1].fewest = 1 }
-  exits = round_toward_bounds(table, List.filled(16, false), [1, 1, 0, 0], [0, 0, 1, 1], bounds)
+  exits = round(table, List.filled(16, false), [1, 1, 0, 0], [0, 0, 1, 1], :toward_bounds(bounds))
   expect exits[2] == [0, 1] and exits[3] == [1, 0, 0]
 }
 
@@ -77,7 +77,7 @@ test "a table can have more riders than any one bus" {
   (light, heavy) = (F64(many) + 0.25, F64(many) + 0.75)
   table = table_of(4, [(0, 2, light), (0, 3, heavy), (1, 2, heavy), (1, 3, light)])
   total = 2 * many + 1
-  exits = round(table, List.filled(16, false), [total, total, 0, 0], [0, 0, total, total])
+  exits = round(table, List.filled(16, false), [total, total, 0, 0], [0, 0, total, total], :nearest)
   expect exits[2] == [many, many + 1] and exits[3] == [many + 1, many, 0]
 }
 
@@ -128,7 +128,7 @@ test "no other rounding that meets the counts is better" (parties: List<Party>, 
   is_unseen = fitted.map(weight => weight == 0.0)
   expect fitting.fit(edit fitted, run.boardings, run.alightings, 100_000).is_converged
 
-  exits = round(fitted, is_unseen, run.boardings, run.alightings)
+  exits = round(fitted, is_unseen, run.boardings, run.alightings, :nearest)
   whole = List.filled_by(25, at => F64(exits[at % 5].get(at / 5) else 0))
   expect_meets_counts(whole, run)
   expect every at, riders in whole { riders == fitted[at].floor() or riders == fitted[at].ceil() }
